@@ -1,0 +1,3 @@
+# Error Group Numbers
+
+A UDP server that gives each error message a lasting group number.

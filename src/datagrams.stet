@@ -1,0 +1,42 @@
+// Receives datagrams, and answers each in a task of its own.
+import net
+import tasks
+import ./protocol { max_datagram_size }
+import ./service
+
+const request_timeout = 5s
+
+data Datagram { sender: net.Peer, bytes: List<u8> }
+
+pub data SocketFailed {}
+
+// Serves until the process is told to stop, and then finishes the requests that have begun.
+pub fn serve(socket: net.Socket) {
+  tasks.cancel_when(
+    () => {
+      tasks.workers<Datagram>(
+        limits: tasks.request_limits,
+        () => receive(socket),
+        datagram => tasks.uncanceled(request_timeout, () => answer(socket, datagram)),
+      )
+      if not tasks.is_canceled() { fail SocketFailed {} }
+    },
+    () => { _ = Signal.wait_for_term() },
+  )
+}
+
+fn receive(socket: net.Socket) -> tasks.Next<Datagram> {
+  var bytes = List<u8>()
+  match Udp.receive(socket, edit bytes, max_datagram_size) {
+    :ok(_, sender) => :ok(Datagram { sender, bytes })
+    :refused | :timed_out => :not_yet
+    :closed | :canceled | :malformed => :done
+  }
+}
+
+fn answer(socket: net.Socket, datagram: Datagram) {
+  reply = service.respond(datagram.bytes) else return
+
+  // A reply that can't be sent is like one that's lost on the way: the client asks again.
+  _ = Udp.reply(socket, datagram.sender, reply)
+}

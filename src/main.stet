@@ -1,0 +1,29 @@
+// error-groups --listen HOST:PORT [--data DIR]
+//
+// A UDP server that gives each error message a lasting group number. README.md has the protocol.
+import cli
+import net
+import serving
+import system
+import server/saved_state
+import ./datagrams
+import ./state { database }
+
+data Options is cli.Cli {
+  listen: net.Address,  // where applications send their messages
+  data: cli.File?,      // the folder that holds what has been learned (data by default)
+}
+
+fn main() {
+  system.private_file_modes()  // Templates hold words from other people's logs.
+  options = cli.read<Options>("error-groups")
+  folder: Path = options.data?.path() else "data"
+  with saved_state.Store = database.open_in(folder) {
+    database.upkeep().run(() => {
+      _serving = serving.begin()
+      socket = net.listen_udp(options.listen.host, options.listen.port)
+      Console.line("listening on {options.listen}")
+      datagrams.serve(socket)
+    })
+  }
+}

@@ -1,0 +1,103 @@
+// These tests run the real main on a simulated network, disk and clock.
+import json
+import tasks
+import server/scenarios {
+  checkpoint, power_loss, send_sigterm, set_disk_fault, start, udp_connect_to, wait, write_bytes,
+}
+
+with scenarios
+
+fn with_server(scenario: fn()) {
+  scenarios.run(main, settings: ["--listen", "127.0.0.1:8090"], scenario)
+}
+
+// Sends one datagram, and returns the reply, which is empty if there wasn't one.
+fn send(request: [u8], client: Str = "client") -> Text {
+  udp_connect_to(client, 8090)
+  write_bytes(client, request, 10s).bytes().utf8_lossy()
+}
+
+fn report(message: Str, client: Str = "client") -> Text {
+  send(json.object().put("op", "report").put("message", message).finish(), client)
+}
+
+fn field(reply: Str, name: Str) -> Text? {
+  fields = try json.try_decode<Map<Text, json.RawJson>>(reply)
+  copy (try fields.get(name)).text().trim_chars("\"")
+}
+
+fn group_of(message: Str, client: Str = "client") -> Int? {
+  (try field(report(message, client), "group")).to_int()
+}
+
+test "a reply has its request's id, even if it's a refusal" {
+  with_server(() => {
+    expect field(send(`{"op":"report","id":"a1","message":"disk full"}`), "id") == "a1"
+    expect field(send(`{"op":"report","id":"a2"}`), "id") == "a2"
+  })
+}
+
+test "messages with different frames get different numbers" {
+  with_server(() => {
+    numbers = [`["a","b"]`, `["b","a"]`, `["ab"]`, `[]`, `[""]`, `["a","b"]`].map(frames => {
+      field(send(`{"op":"report","message":"disk full","frames":` + frames + "}"), "group")
+    })
+
+    expect numbers == ["1", "2", "3", "4", "5", "1"]
+  })
+}
+
+test "a bad request is refused, and takes no number" {
+  with_server(() => {
+    for request in [
+      `{"op":"forget"}`,
+      `{"op":"report"}`,
+      `{"op":"report","message":7}`,
+      `{"op":"report","message":"half a character: \ud800"}`,
+      `{"op":"report","message":"x","frame":["a"]}`,
+      `{"op":"report","message":"x","id":7}`,
+    ] {
+      expect field(send(request), "error") == "bad_request"
+    }
+
+    expect field(report("x".repeat(8_193)), "error") == "bad_request"
+    expect group_of("x".repeat(8_192)) == 1
+  })
+}
+
+test "a datagram that isn't a request gets no reply, and nor does a reply" {
+  with_server(() => {
+    for junk in ["hello", "[]", `{}`, `{"op":`] { expect send(junk) == "" }
+    expect send([0, 1, 255]) == ""
+    expect send(report("disk full")) == ""
+    expect send(send(`{"op":"forget"}`)) == ""
+  })
+}
+
+test "numbers survive a power failure" {
+  with_server(() => {
+    expect group_of("disk full") == 1
+    expect group_of("connection refused") == 2
+
+    power_loss()
+    start([])
+    expect group_of("bad password") == 3
+    expect group_of("connection refused") == 2
+  })
+}
+
+test "a shutdown answers a request that has begun" {
+  with_server(() => {
+    since = checkpoint()
+    set_disk_fault(:slow(1s))
+    (number, _) = tasks.all(
+      () => group_of("disk full"),
+      () => {
+        wait(100ms)
+        send_sigterm()
+      },
+    )
+    expect number == 1
+    expect since.exit_codes() == [0]
+  })
+}

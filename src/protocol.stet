@@ -1,0 +1,49 @@
+// What requests and replies look like. Each is one JSON object in one datagram.
+import format
+import json { Json }
+
+pub const max_datagram_size = 65_507  // The most that UDP carries over IPv4.
+
+// JSON may take six bytes for each byte of a message, and the reply still has to fit in a datagram.
+pub const max_message_size = 8_192
+pub const max_frames = 100
+pub const max_id_size = 128
+const max_detail_size = 200
+
+// A client's own label for a request, which comes back in the reply.
+pub type Id = Text where it.size <= max_id_size
+pub type Message = Text where it.size <= max_message_size
+pub type Frames = List<Text> where it.size <= max_frames
+
+pub data Report { id: Id?, message: Message, frames: Frames = [] }
+
+pub type Request = report(Report)
+pub Request is Json { tag = :member("op") }
+
+pub type Problem = bad_request | unavailable
+pub data Refusal { error: Problem, detail: Text }
+pub Refusal is Json
+
+data Reply<T> { id: Id?, body: format.Flat<T> }
+Reply<T: Json> is Json
+
+// What can be read even from a request that's refused.
+pub data Envelope { op: Text, id: json.RawJson? }
+Envelope is Json
+
+// Returns none if the datagram isn't meant as a request. No reply has an "op", so two servers can't
+// be tricked into answering each other forever.
+pub fn envelope(datagram: [u8]) -> Envelope? { json.try_decode<Envelope>(try datagram.utf8()) }
+
+pub fn Envelope.valid_id(self) -> Id? { json.try_decode<Id>((try @id).text()) }
+
+// An unknown field is refused, since a misspelled "frames" would put different failures together.
+pub fn parse(datagram: [u8]) -> Request {
+  json.decode_strict<Request>(datagram) catch e {
+    fail Refusal { error: :bad_request, detail: "{e}".first_bytes(max_detail_size) }
+  }
+}
+
+pub fn reply<T: Json + Copy>(id: Id?, body: T) -> Text {
+  json.encode(Reply { id, body: format.Flat(body) })
+}

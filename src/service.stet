@@ -1,0 +1,27 @@
+// Carries out one request. A reply only ever tells of what's safely on disk.
+import error
+import server/rules
+import ./protocol { Refusal, Report }
+import ./state { database, Grouped }
+
+// Returns none for a datagram that gets no reply.
+pub fn respond(datagram: [u8]) -> Text? {
+  id = (try protocol.envelope(datagram)).valid_id()
+  {
+    match protocol.parse(datagram) {
+      :report(report) => protocol.reply(id, group(report))
+    }
+  } catch e {
+    match e {
+      Refusal(refusal) => protocol.reply(id, refusal)
+      error.Error(failure) => {
+        Log.line("can't save a change: {failure}")
+        protocol.reply(id, Refusal { error: :unavailable, detail: "can't save now, so try again" })
+      }
+    }
+  }
+}
+
+fn group(report: Report) -> Grouped {
+  database.change(rules.no_caller(), (state, _) => state.learn(report.message, report.frames))
+}
