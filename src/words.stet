@@ -1,0 +1,71 @@
+// Splits a message into its words and the gaps between them.
+import unicode
+
+// A gap is spaces and punctuation. A value is a word that looks like data, such as a number, a path
+// or a quoted name. Any other word is plain.
+pub type Kind = gap | plain | value
+
+pub data Piece { kind: Kind, text: Text }
+
+// A piece is a run of characters of one class. Chinese and Japanese have no spaces, so their
+// letters are a class apart from the numbers and names that stand among them.
+type Class = gap | spaced | unspaced
+
+const quotes = "\"'`‘’“”„«»「」"
+
+pub fn split(message: Str) -> List<Piece> {
+  var pieces = List<Piece>(), start = 0
+  for end in boundaries(message) {
+    pieces.push(piece(message, start, end))
+    start = end
+  }
+
+  if start != message.size { pieces.push(piece(message, start, message.size)) }
+  pieces
+}
+
+fn piece(message: Str, start: Int, end: Int) -> Piece {
+  text = message[start..end]
+  Piece { kind: kind_of(message[..start], text, message[end..]), text }
+}
+
+fn kind_of(before: Str, text: Str, after: Str) -> Kind {
+  if text.chars.all(c => class_of(c) is :gap) { return :gap }
+  is_quoted = quotes.chars.any(quote => before.ends_with("{quote}"))
+    and quotes.chars.any(quote => after.starts_with("{quote}"))
+  looks_like_data = text.chars.any(c => unicode.is_digit(c) or c is '/' | '\\' | '@')
+  if is_quoted or looks_like_data { :value } else { :plain }
+}
+
+// Returns the byte offset of each piece but the first.
+fn boundaries(message: Str) -> List<Int> {
+  chars = message.char_list()
+  var offsets = List<Int>(), offset = 0
+  var previous: Class? = none
+  for at, c in chars {
+    class = if joins_word(chars.get(at - 1), c, chars.get(at + 1)) { :spaced } else { class_of(c) }
+    if at > 0 and previous != class { offsets.push(offset) }
+    previous = class
+    offset += c.utf8_size()
+  }
+
+  offsets
+}
+
+// Some punctuation belongs to a word, as in 10.0.0.1, can't, read-only and -5.
+fn joins_word(before: Char?, c: Char, after: Char?) -> Bool {
+  if c is not '.' | '\'' | '’' | '-' | '+' { return false }
+  next = after else return false
+  is_sign = c is '-' | '+' and next.is_digit()
+  is_sign or (before is some(last) and class_of(last) is :spaced and class_of(next) is :spaced)
+}
+
+fn class_of(c: Char) -> Class {
+  if c is '_' | '/' | '\\' | '@' | '%' { return :spaced }
+  if unicode.is_punctuation_or_symbol(c) { return :gap }
+  if unicode.category(c) is :space_separator | :line_separator | :paragraph_separator | :control {
+    return :gap
+  }
+
+  if unicode.script(c) is :han | :hiragana | :katakana or c == 'ー' { :unspaced } else { :spaced }
+}
