@@ -1,0 +1,52 @@
+// Returns the template that the messages share, or none if one of them isn't accepted.
+fn shared(messages: [Str]) -> Text? {
+  var template = Template(words.split(messages[0]))
+  for message in messages {
+    pieces = words.split(message)
+    if not template.accepts(pieces) { return none }
+    template = template.widened(pieces)
+  }
+
+  template.text()
+}
+
+test "any number of values may vary" {
+  expect shared(["read 1 of 2 at /a", "read 3 of 4 at /b"]) == `read {} of {} at {}`
+  expect shared(["KeyError: 'size'", "KeyError: 'color'"]) == `KeyError: '{}'`
+}
+
+test "a value stays in the template until it varies" {
+  expect shared(["port 80 try 1", "port 80 try 2"]) == `port 80 try {}`
+}
+
+test "each name that varies takes two plain words that don't" {
+  expect shared(["unknown user ann", "unknown user bo"]) == `unknown user {}`
+  expect shared(["connection refused", "connection reset"]) is none
+  expect shared(["12:00:01 connection refused", "12:00:01 connection reset"]) is none
+  expect shared(["exit 1", "exit 2", "exit blocked"]) is none
+}
+
+test "a template doesn't wear away one word at a time" {
+  expect shared(["a b c d e f", "x b c d e f", "x y c d e f"]) == `{} {} c d e f`
+  expect shared(["a b c d e f", "x b c d e f", "x y c d e f", "x y z d e f"]) is none
+}
+
+test "a message with no plain word only matches itself" {
+  expect shared(["ORA-00942", "ORA-01017"]) is none
+  expect shared(["ORA-00942", "ORA-00942"]) == "ORA-00942"
+  expect shared(["", ""]) == ""
+}
+
+test "the gaps and the number of words have to match" {
+  expect shared(["the disk is full.", "the disk is full!"]) is none
+  expect shared(["the disk is full", "the disk is full again"]) is none
+}
+
+test "a message's own braces aren't blanks" {
+  expect shared([`got {} for {1}`, `got {} for {2}`]) == `got {{}} for {{{}}}`
+}
+
+test "the values are the words in the blanks" {
+  pieces = words.split("user bo has 7 of 9")
+  expect Template(words.split("user ann has 5 of 9")).widened(pieces).values(pieces) == ["bo", "7"]
+}
