@@ -30,6 +30,27 @@ fn group_of(message: Str, client: Str = "client") -> Int? {
   (try field(report(message, client), "group")).to_int()
 }
 
+test "a template widens as its words vary, and another failure starts a new one" {
+  with_server(() => {
+    expect report("user ann has 5 tries")
+      == `{"group":1,"template":"user ann has 5 tries","values":[]}`
+    expect report("user ann has 4 tries")
+      == `{"group":1,"template":"user ann has {} tries","values":["4"]}`
+    expect report("user bo has 4 tries")
+      == `{"group":1,"template":"user {} has {} tries","values":["bo","4"]}`
+    expect report("disk sda lost 4 blocks")
+      == `{"group":2,"template":"disk sda lost 4 blocks","values":[]}`
+  })
+}
+
+test "clients that report at once agree on one number for each failure" {
+  with_server(() => {
+    messages = ["disk 1 is full", "bad password", "disk 2 is full"]
+    numbers = simulate(only: [], () => tasks.map(messages, message => group_of(message, message)))
+    expect numbers == [1, 2, 1] or numbers == [2, 1, 2]
+  })
+}
+
 test "a reply has its request's id, even if it's a refusal" {
   with_server(() => {
     expect field(send(`{"op":"report","id":"a1","message":"disk full"}`), "id") == "a1"

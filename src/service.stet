@@ -2,7 +2,7 @@
 import error
 import server/rules
 import ./protocol { Refusal, Report }
-import ./state { database, Grouped }
+import ./state { database, Grouped, Sighting }
 
 // Returns none for a datagram that gets no reply.
 pub fn respond(datagram: [u8]) -> Text? {
@@ -23,5 +23,9 @@ pub fn respond(datagram: [u8]) -> Text? {
 }
 
 fn group(report: Report) -> Grouped {
-  database.change(rules.no_caller(), (state, _) => state.learn(report.message, report.frames))
+  sighting = Sighting(report.message, report.frames)
+
+  // Most reports teach nothing, and needn't wait for the disk or for other changes.
+  if database.state().recognize(sighting) is some(known) { return known }
+  database.change(rules.no_caller(), (state, _) => state.learn(sighting))
 }

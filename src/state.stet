@@ -1,34 +1,104 @@
 // What the server has learned, and the rules that every change to it has to follow.
 import json { Json }
+import sha256
 import server/saved_state
 import server/store
+import ./template { Template }
+import ./words { Piece }
 
-data Group { frames: List<Text>, message: Text }
+// One error, as an application reported it.
+pub data Sighting { shape: Shape, frames: List<Text>, pieces: List<Piece> }
+
+// A hash of a sighting's frames and gaps, which all the messages of a group have in common. It's
+// saved with each group, so changing how it's computed would give every failure a new number.
+pub type Shape = [u8; 32]
+
+pub fn Sighting.new(message: Str, frames: List<Text>) -> Sighting {
+  pieces = words.split(message)
+  Sighting { shape: shape_of(frames, pieces), frames, pieces }
+}
+
+fn shape_of(frames: [Text], pieces: [Piece]) -> Shape {
+  var hash = sha256.Sha256.new()
+  for frame in frames {
+    hash.add(frame)
+    hash.add([0xff])  // No text has this byte.
+  }
+
+  for piece in pieces {
+    hash.add(if piece.kind is :gap { piece.text.bytes } else { "w".bytes })
+  }
+
+  hash.digest()
+}
+
+data Group { shape: Shape, frames: List<Text>, template: Template }
+data GroupIndexes { shape: store.Index<Shape> }
+
+GroupIndexes is store.Indexes<Int, Group> {
+  fn add_keys(edit self, _number: Int, group: Group) { @shape.add(group.shape) }
+}
+
+fn Group.accepts(self, sighting: Sighting) -> Bool {
+  @template.accepts(sighting.pieces) and @frames == sighting.frames
+}
+
+fn Group.grew_from(self, earlier: Group) -> Bool {
+  @shape == earlier.shape and @frames == earlier.frames and @template.grew_from(earlier.template)
+}
 
 // A group's key is its number. None is ever removed, so they're numbered from 1 with no holes.
-pub type State { groups: store.Table<Int, Group> = store.Table() }
+pub type State { groups: store.Table<Int, Group, store.InMemory, GroupIndexes> = store.Table() }
 pub State is store.Tables
 
 pub const database = saved_state.Database<State>.new()
 
 pub State is saved_state.Stored {
   fn rules(before: State, after: State, edit tx: saved_state.Tx) {
-    groups_last = after.groups.all_old_rows(before.groups, _ => false)
+    groups_last = after.groups.all_changes(before.groups, (_, earlier, later) => {
+      earlier is not some(was) or (later is some(now) and now.grew_from(was))
+    })
+
     tx.guard_rule("a number stays with its failure", groups_last)
   }
 }
 
 // The answer to a report.
-pub data Grouped { group: Int }
+pub data Grouped { group: Int, template: Text, values: List<Text> }
 pub Grouped is Json
 
-pub fn State.learn(edit self, message: Str, frames: List<Text>) -> Grouped {
-  group = Group { frames, message }
-  for row in @groups.all() {
-    if row.value() == group { return Grouped { group: row.key() } }
+fn Grouped.new(number: Int, template: Template, pieces: [Piece]) -> Grouped {
+  Grouped { group: number, template: template.text(), values: template.values(pieces) }
+}
+
+// It has to be the oldest, and not the closest. A group that refuses a message refuses it forever,
+// so this way nothing that's learned later can take the message away from its group.
+fn State.oldest_accepting(self, sighting: Sighting) -> (Int, Group)? {
+  for row in @groups.all_with_key(it => it.shape, sighting.shape) {
+    if row.value().accepts(sighting) { return (row.key(), row.value()) }
   }
 
+  none
+}
+
+// Returns what `learn` would, or none if there's something to learn.
+pub fn State.recognize(self, sighting: Sighting) -> Grouped? {
+  (number, group) = try @oldest_accepting(sighting)
+  if group.template.widened(sighting.pieces) != group.template { return none }
+  Grouped(number, group.template, sighting.pieces)
+}
+
+// Puts the sighting in a group, widening that group's template or starting a new one as needed.
+pub fn State.learn(edit self, sighting: Sighting) -> Grouped {
+  (number, group) = @oldest_accepting(sighting) else return @start_group(sighting)
+  template = group.template.widened(sighting.pieces)
+  if template != group.template { @groups.put(number, Group { ..group, template }) }
+  Grouped(number, template, sighting.pieces)
+}
+
+fn State.start_group(edit self, sighting: Sighting) -> Grouped {
   number = @groups.size() + 1
-  @groups.insert(number, group)
-  Grouped { group: number }
+  template = Template(sighting.pieces)
+  @groups.insert(number, Group { shape: sighting.shape, frames: sighting.frames, template })
+  Grouped(number, template, sighting.pieces)
 }

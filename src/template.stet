@@ -67,6 +67,21 @@ fn Slot.widened(self, piece: Piece) -> Slot {
   }
 }
 
+// Whether this is the earlier template, or could have come from it by widening.
+pub fn Template.grew_from(self, earlier: Template) -> Bool {
+  @slots.size == earlier.slots.size
+    and every at in 0..@slots.size { @slots[at].grew_from(earlier.slots[at]) }
+}
+
+fn Slot.grew_from(self, earlier: Slot) -> Bool {
+  match (earlier, self) {
+    (:fixed(piece), :value_blank) => piece.kind is :value
+    (:fixed(piece), :name_blank) => piece.kind is not :gap
+    (:value_blank, :name_blank) => true
+    else => self == earlier
+  }
+}
+
 // ## What a client is sent
 
 // A blank is written as {}, and a message's own braces are doubled.

@@ -1,0 +1,74 @@
+import ./client
+
+// There are few words and gaps, so that generated messages are often alike.
+table Word | text: Str {
+  disk     | "disk"
+  full     | "full"
+  slow     | "slow"
+  one      | "1"
+  two      | "2"
+}
+
+data Line { start: Word, middle: Word, end: Word, has_braces: Bool, has_frame: Bool }
+
+fn Line.message(self) -> Text {
+  gap = if @has_braces { `{}` } else { " " }
+  "the {@start.text} is {@middle.text} or{gap}{@end.text}"
+}
+
+fn Line.sighting(self) -> Sighting {
+  Sighting(@message(), if @has_frame { ["save"] } else { [] })
+}
+
+fn State.number_for(edit self, message: Str) -> Int { @learn(Sighting(message, [])).group }
+
+test "a template and its values give back any text" (before: Text, after: Text) {
+  var state = State {}
+  for count in 1..=2 {
+    message = "{before}{count} failed{after}"
+    answer = state.learn(Sighting(message, []))
+    expect client.fill(answer.template, answer.values) == message
+  }
+}
+
+test "a message keeps its number, whatever is learned after it" (lines: List<Line>) {
+  var state = State {}
+  numbers = lines.map(line => state.learn(line.sighting()).group)
+  for at, line in lines {
+    answer = state.recognize(line.sighting()) else panic("a message was forgotten")
+    expect answer.group == numbers[at]
+    expect answer == state.learn(line.sighting())
+    expect client.fill(answer.template, answer.values) == line.message()
+  }
+}
+
+test "a message that two groups would take stays with the older" {
+  var state = State {}
+  expect state.number_for("ann lost keys") == 1
+  expect state.number_for("bo lost keys") == 1
+  expect state.number_for("bo lost power") == 2
+  expect state.number_for("bo lost hope") == 2
+  expect state.number_for("bo lost keys") == 1
+}
+
+// Returns whether the rules allow this edit of a State that has one group.
+fn is_allowed(make_edit: fn(edit State)) -> Bool {
+  var before = State {}
+  _ = before.number_for("disk 1 is full")
+
+  var after = copy before, tx = saved_state.fake_tx("", Moment.epoch())
+  make_edit(edit after)
+  saved_state.run_rules(before, after, edit tx)
+  tx.broken_rule is none
+}
+
+test "a group may widen, but can't be removed or given to another failure" {
+  expect is_allowed(state => { _ = state.number_for("disk 2 is full") })
+  expect not is_allowed(state => state.groups.remove(1))
+  expect not is_allowed(state => { _ = state.groups.update(1, group => group.frames.push("f")) })
+  expect not is_allowed(state => {
+    _ = state.groups.update(1, group => {
+      group.template = Template(words.split("disk 1 is slow"))
+    })
+  })
+}
