@@ -1,6 +1,7 @@
 // Receives datagrams, and answers each in a task of its own.
 import net
 import tasks
+import ./operator { Token }
 import ./protocol { max_datagram_size }
 import ./service
 
@@ -11,13 +12,13 @@ data Datagram { sender: net.Peer, bytes: List<u8> }
 pub data SocketFailed {}
 
 // Serves until the process is told to stop, and then finishes the requests that have begun.
-pub fn serve(socket: net.Socket) {
+pub fn serve(socket: net.Socket, token: Token) {
   tasks.cancel_when(
     () => {
       tasks.workers<Datagram>(
         limits: tasks.request_limits,
         () => receive(socket),
-        datagram => tasks.uncanceled(request_timeout, () => answer(socket, datagram)),
+        datagram => tasks.uncanceled(request_timeout, () => answer(socket, datagram, token)),
       )
       if not tasks.is_canceled() { fail SocketFailed {} }
     },
@@ -34,8 +35,8 @@ fn receive(socket: net.Socket) -> tasks.Next<Datagram> {
   }
 }
 
-fn answer(socket: net.Socket, datagram: Datagram) {
-  reply = service.respond(datagram.bytes) else return
+fn answer(socket: net.Socket, datagram: Datagram, token: Token) {
+  reply = service.respond(datagram.bytes, token) else return
 
   // A reply that can't be sent is like one that's lost on the way: the client asks again.
   _ = Udp.reply(socket, datagram.sender, reply)

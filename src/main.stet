@@ -1,4 +1,4 @@
-// error-groups --listen HOST:PORT [--data DIR]
+// OPERATOR_TOKEN=… error-groups --listen HOST:PORT [--data DIR]
 //
 // A UDP server that gives each error message a lasting group number. README.md has the protocol.
 import cli
@@ -7,6 +7,7 @@ import serving
 import system
 import server/saved_state
 import ./datagrams
+import ./operator
 import ./state { database }
 
 data Options is cli.Cli {
@@ -17,13 +18,14 @@ data Options is cli.Cli {
 fn main() {
   system.private_file_modes()  // Templates hold words from other people's logs.
   options = cli.read<Options>("error-groups")
+  token = operator.read_token()
   folder: Path = options.data?.path() else "data"
   with saved_state.Store = database.open_in(folder) {
     database.upkeep().run(() => {
       _serving = serving.begin()
       socket = net.listen_udp(options.listen.host, options.listen.port)
       Console.line("listening on {options.listen}")
-      datagrams.serve(socket)
+      datagrams.serve(socket, token)
     })
   }
 }

@@ -7,8 +7,10 @@ import server/scenarios {
 
 with scenarios
 
+const token = "0123456789abcdef"
+
 fn with_server(scenario: fn()) {
-  scenarios.run(main, settings: ["--listen", "127.0.0.1:8090"], scenario)
+  scenarios.run(main, settings: ["--listen", "127.0.0.1:8090", "OPERATOR_TOKEN={token}"], scenario)
 }
 
 // Sends one datagram, and returns the reply, which is empty if there wasn't one.
@@ -19,6 +21,13 @@ fn send(request: [u8], client: Str = "client") -> Text {
 
 fn report(message: Str, client: Str = "client") -> Text {
   send(json.object().put("op", "report").put("message", message).finish(), client)
+}
+
+fn pin(word: Str, given_token: Str = token) -> Text {
+  send(
+    json.object().put("op", "pin").put("token", given_token).put("word", word).finish(),
+    "operator",
+  )
 }
 
 fn field(reply: Str, name: Str) -> Text? {
@@ -104,6 +113,65 @@ test "numbers survive a power failure" {
     start([])
     expect group_of("bad password") == 3
     expect group_of("connection refused") == 2
+  })
+}
+
+test "a pin takes its word out of a group that had mixed it in, and survives a power failure" {
+  with_server(() => {
+    expect group_of("the payment was declined") == 1
+    expect group_of("the payment was duplicated") == 1
+    for _ in 0..2 { expect pin("duplicated") == `{"pinned":"duplicated"}` }
+
+    power_loss()
+    start([])
+    expect group_of("the payment was duplicated") == 2
+    expect group_of("the payment was declined") == 1
+  })
+}
+
+test "only an operator can pin" {
+  with_server(() => {
+    for guess in ["", token[1..], "{token}0"] {
+      expect field(pin("404", guess), "error") == "forbidden"
+    }
+
+    expect group_of("status 404") == 1 and group_of("status 500") == 1
+  })
+}
+
+test "only a single word can be pinned" {
+  with_server(() => {
+    for text in ["", " ", "not found", "timeout:", "x".repeat(1_025)] {
+      expect field(pin(text), "error") == "bad_request"
+    }
+
+    expect field(pin("x".repeat(1_024)), "pinned") == "x".repeat(1_024)
+  })
+}
+
+test "a pin holds from its reply on, whatever was reported at the same time" {
+  with_server(() => {
+    expect group_of("status 500") == 1
+    (_, later) = simulate(
+      only: [],
+      () => tasks.all(
+        () => group_of("status 404", "racer"),
+        () => {
+          expect field(pin("404"), "pinned") == "404"
+          group_of("status 404")
+        },
+      ),
+    )
+    expect later == 2
+  })
+}
+
+test "the server doesn't start without a long token" {
+  with_server(() => {
+    send_sigterm()
+    since = checkpoint()
+    start(["OPERATOR_TOKEN={each("", token[1..])}"])
+    expect since.exit_codes() == [2]
   })
 }
 

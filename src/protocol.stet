@@ -1,6 +1,7 @@
 // What requests and replies look like. Each is one JSON object in one datagram.
 import format
 import json { Json }
+import ./pins
 
 pub const max_datagram_size = 65_507  // The most that UDP carries over IPv4.
 
@@ -16,11 +17,15 @@ pub type Message = Text where it.size <= max_message_size
 pub type Frames = List<Text> where it.size <= max_frames
 
 pub data Report { id: Id?, message: Message, frames: Frames = [] }
+pub data Pin { id: Id?, token: Text, word: pins.Word }
 
-pub type Request = report(Report)
+pub type Request = report(Report) | pin(Pin)
 pub Request is Json { tag = :member("op") }
 
-pub type Problem = bad_request | unavailable
+pub data Pinned { pinned: Text }
+pub Pinned is Json
+
+pub type Problem = bad_request | forbidden | unavailable
 pub data Refusal { error: Problem, detail: Text }
 pub Refusal is Json
 

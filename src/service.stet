@@ -1,15 +1,22 @@
 // Carries out one request. A reply only ever tells of what's safely on disk.
 import error
 import server/rules
-import ./protocol { Refusal, Report }
+import ./operator { Operator, Token }
+import ./pins
+import ./protocol { Pinned, Refusal, Report }
 import ./state { database, Grouped, Sighting }
 
 // Returns none for a datagram that gets no reply.
-pub fn respond(datagram: [u8]) -> Text? {
+pub fn respond(datagram: [u8], token: Token) -> Text? {
   id = (try protocol.envelope(datagram)).valid_id()
   {
     match protocol.parse(datagram) {
       :report(report) => protocol.reply(id, group(report))
+      :pin(request) => {
+        by = token.verify(request.token)
+          else fail Refusal { error: :forbidden, detail: "wrong token" }
+        protocol.reply(id, pin(by, request.word))
+      }
     }
   } catch e {
     match e {
@@ -28,4 +35,13 @@ fn group(report: Report) -> Grouped {
   // Most reports teach nothing, and needn't wait for the disk or for other changes.
   if database.state().recognize(sighting) is some(known) { return known }
   database.change(rules.no_caller(), (state, _) => state.learn(sighting))
+}
+
+fn pin(_by: Operator, word: pins.Word) -> Pinned {
+  database.change(rules.no_caller(), (state, tx) => {
+    tx.allow_when_full()  // A flood of reports mustn't lock the operators out.
+    state.pins.add(word)
+  })
+
+  Pinned { pinned: word }
 }

@@ -3,6 +3,7 @@ import json { Json }
 import sha256
 import server/saved_state
 import server/store
+import ./pins { Pins }
 import ./template { Template }
 import ./words { Piece }
 
@@ -39,16 +40,20 @@ GroupIndexes is store.Indexes<Int, Group> {
   fn add_keys(edit self, _number: Int, group: Group) { @shape.add(group.shape) }
 }
 
-fn Group.accepts(self, sighting: Sighting) -> Bool {
-  @template.accepts(sighting.pieces) and @frames == sighting.frames
+fn Group.accepts(self, sighting: Sighting, pins: Pins) -> Bool {
+  @template.accepts(sighting.pieces, pins) and @frames == sighting.frames
 }
 
 fn Group.grew_from(self, earlier: Group) -> Bool {
   @shape == earlier.shape and @frames == earlier.frames and @template.grew_from(earlier.template)
 }
 
-// A group's key is its number. None is ever removed, so they're numbered from 1 with no holes.
-pub type State { groups: store.Table<Int, Group, store.InMemory, GroupIndexes> = store.Table() }
+pub type State {
+  // A group's key is its number. None is ever removed, so they're numbered from 1 with no holes.
+  groups: store.Table<Int, Group, store.InMemory, GroupIndexes> = store.Table(),
+  pub pins: Pins = Pins(),
+}
+
 pub State is store.Tables
 
 pub const database = saved_state.Database<State>.new()
@@ -60,6 +65,7 @@ pub State is saved_state.Stored {
     })
 
     tx.guard_rule("a number stays with its failure", groups_last)
+    tx.guard_rule("a pinned word stays pinned", after.pins.keeps_all(before.pins))
   }
 }
 
@@ -75,7 +81,7 @@ fn Grouped.new(number: Int, template: Template, pieces: [Piece]) -> Grouped {
 // so this way nothing that's learned later can take the message away from its group.
 fn State.oldest_accepting(self, sighting: Sighting) -> (Int, Group)? {
   for row in @groups.all_with_key(it => it.shape, sighting.shape) {
-    if row.value().accepts(sighting) { return (row.key(), row.value()) }
+    if row.value().accepts(sighting, @pins) { return (row.key(), row.value()) }
   }
 
   none

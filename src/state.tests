@@ -42,6 +42,27 @@ test "a message keeps its number, whatever is learned after it" (lines: List<Lin
   }
 }
 
+fn pinned_words(line: Line, pinned: [Word]) -> List<Word> {
+  [line.start, line.middle, line.end].filter(word => pinned.has(word))
+}
+
+test "pins keep messages apart, even in groups that mixed them before" (
+  lines: List<Line>,
+  pinned: List<Word>,
+) {
+  var state = State {}
+  for line in lines[..lines.size / 2] { _ = state.learn(line.sighting()) }
+  for word in pinned { state.pins.add(word.text) }
+
+  var seen = Map<Int, List<Word>>()
+  for line in lines {
+    answer = state.learn(line.sighting())
+    expect not pinned.any(word => answer.values.has(word.text))
+    expect seen.get_or_insert(answer.group, pinned_words(line, pinned))
+      == pinned_words(line, pinned)
+  }
+}
+
 test "a message that two groups would take stays with the older" {
   var state = State {}
   expect state.number_for("ann lost keys") == 1

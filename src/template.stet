@@ -1,6 +1,7 @@
 // A template is what a group's messages have in common. It starts as one message, and widens as its
 // words turn into blanks.
 import bytes { Bytes }
+import ./pins { Pins }
 import ./words { Piece }
 
 // A name could just as well be the word that tells two failures apart, so it takes this many
@@ -39,9 +40,17 @@ table difference(had: words.Kind, got: words.Kind) -> Fit {
 
 // Whether the message is the same failure, so that the template may widen to take it. A blank never
 // counts as a match, so a template accepts fewer messages as it widens, and can't wear away.
-pub fn Template.accepts(self, pieces: [Piece]) -> Bool {
+pub fn Template.accepts(self, pieces: [Piece], pins: Pins) -> Bool {
   if pieces.size != @slots.size { return false }
   is_close(List.filled_by(pieces.size, at => @slots[at].fit(pieces[at])))
+    and every at in 0..pieces.size { not @slots[at].would_blank_a_pin(pieces[at], pins) }
+}
+
+fn Slot.would_blank_a_pin(self, piece: Piece, pins: Pins) -> Bool {
+  match self {
+    :fixed(own) => own != piece and (pins.has(own.text) or pins.has(piece.text))
+    :value_blank | :name_blank => pins.has(piece.text)
+  }
 }
 
 fn is_close(fits: [Fit]) -> Bool {

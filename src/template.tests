@@ -1,9 +1,12 @@
 // Returns the template that the messages share, or none if one of them isn't accepted.
-fn shared(messages: [Str]) -> Text? {
+fn shared(messages: [Str], pinned: [Str] = []) -> Text? {
+  var pins = Pins()
+  for word in pinned { pins.add(word) }
+
   var template = Template(words.split(messages[0]))
   for message in messages {
     pieces = words.split(message)
-    if not template.accepts(pieces) { return none }
+    if not template.accepts(pieces, pins) { return none }
     template = template.widened(pieces)
   }
 
@@ -49,4 +52,11 @@ test "a message's own braces aren't blanks" {
 test "the values are the words in the blanks" {
   pieces = words.split("user bo has 7 of 9")
   expect Template(words.split("user ann has 5 of 9")).widened(pieces).values(pieces) == ["bo", "7"]
+}
+
+test "a pinned word doesn't vary, whether it comes first, second or after its blank" {
+  expect shared(["got status 404", "got status 500"], ["404"]) is none
+  expect shared(["got status 500", "got status 404"], ["404"]) is none
+  expect shared(["got status 500", "got status 502", "got status 404"], ["404"]) is none
+  expect shared(["got 404 for /a", "got 404 for /b"], ["404"]) == `got 404 for {}`
 }

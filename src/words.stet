@@ -24,6 +24,8 @@ pub fn split(message: Str) -> List<Piece> {
   pieces
 }
 
+pub fn is_word(text: Str) -> Bool { split(text)[..] is [only] and only.kind is not :gap }
+
 fn piece(message: Str, start: Int, end: Int) -> Piece {
   text = message[start..end]
   Piece { kind: kind_of(message[..start], text, message[end..]), text }

@@ -28,3 +28,15 @@ test "words and gaps are never empty, and make up the message" (message: Text) {
   expect pieces.all(each => not each.text.is_empty())
   expect pieces.map(each => each.text).join("") == message
 }
+
+test "each word of a message is also a word on its own, so it can be pinned" {
+  parts = ["a", "5", "-", ".", "'", " ", "用"]
+  for a in parts {
+    for b in parts {
+      for c in parts {
+        pieces = split("{a}{b}{c}{a}")
+        expect pieces.all(each => is_word(each.text) == (each.kind is not :gap))
+      }
+    }
+  }
+}

@@ -7,13 +7,20 @@ import net
 import settings
 import tasks
 
+const token = "0123456789abcdef"
+
 data Grouped is Json { group: Int }
 
 fn start_server(port: net.Port) -> exec.Child {
   program = Env.get("PROGRAM") else panic("PROGRAM isn't set")
   command = exec.any_program(program, ["--listen", "127.0.0.1:{port}"])
-  :started(server) = exec.start(command, exec.Start { output: :pipe, error: :inherit })
-    else panic("the server didn't start")
+  variable = exec.EnvVar { name: "OPERATOR_TOKEN", value: token }
+  :started(server) = exec.start(command, exec.Start {
+    output: :pipe,
+    error: :inherit,
+    settings: [variable],
+  }) else panic("the server didn't start")
+
   if Exec.stream(server, :output)?.next() is none { panic("the server didn't listen") }
   server
 }

@@ -1,0 +1,24 @@
+// The words that operators have said must never become blanks.
+import server/store
+import ./words
+
+const max_word_size = 1_024
+
+// Anything but a single word could never match, so pinning it would silently do nothing.
+pub type Word = Text
+  where it.size <= max_word_size and words.is_word(it), "must be one word, of at most 1024 bytes"
+
+data Pin {}
+
+pub type Pins { pinned: store.Table<Text, Pin> = store.Table() }
+pub Pins is store.Tables
+
+pub fn Pins.new() -> Pins { Pins {} }
+
+pub fn Pins.has(self, word: Text) -> Bool { @pinned.has(word) }
+
+pub fn Pins.add(edit self, word: Word) { @pinned.put(word, Pin {}) }
+
+pub fn Pins.keeps_all(self, earlier: Pins) -> Bool {
+  @pinned.all_changes(earlier.pinned, (_, _, later) => later is not none)
+}
