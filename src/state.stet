@@ -104,7 +104,14 @@ pub fn State.learn(edit self, sighting: Sighting) -> Grouped {
 
 fn State.start_group(edit self, sighting: Sighting) -> Grouped {
   number = @groups.size() + 1
-  template = Template(sighting.pieces)
+  template = Template.among(@templates_from_same_code(sighting), sighting.pieces, @pins)
   @groups.insert(number, Group { shape: sighting.shape, frames: sighting.frames, template })
   Grouped(number, template, sighting.pieces)
+}
+
+// Without frames, messages that look alike may come from anywhere, as "failed to open file" and
+// "failed to find user" do.
+fn State.templates_from_same_code(self, sighting: Sighting) -> List<Template> {
+  if sighting.frames.is_empty() { return [] }
+  @groups.all_with_key(it => it.shape, sighting.shape).values().map(group => group.template)
 }

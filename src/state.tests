@@ -72,6 +72,37 @@ test "a message that two groups would take stays with the older" {
   expect state.number_for("bo lost keys") == 1
 }
 
+// Returns a different plain word for each number.
+fn name(number: Int) -> Text {
+  "{number}".bytes.map(digit => "{Char(digit - '0' + 'a')}").join("")
+}
+
+fn follow_error(number: Int, frames: List<Text> = ["follow"]) -> Sighting {
+  Sighting("{name(number)} can't follow {name(number + 1)}", frames)
+}
+
+test "names that outnumber the other words are learned after twenty groups" {
+  var state = State {}
+  for _ in 0..2 {
+    for n in 1..=40 { expect state.learn(follow_error(n)).group == min(n, 21) }
+  }
+
+  expect state.learn(follow_error(50))
+    == Grouped { group: 21, template: `{} can't follow {}`, values: ["fa", "fb"] }
+
+  state.pins.add("fa")
+  expect state.learn(follow_error(50))
+    == Grouped { group: 22, template: "fa can't follow fb", values: [] }
+}
+
+test "lookalikes teach nothing without frames, or without a word in common" {
+  var state = State {}
+  for n in 1..=30 { expect state.learn(follow_error(n, [])).group == n }
+  for n in 31..=60 {
+    expect state.learn(Sighting("{name(n)} {name(n)}", ["f"])).group == n
+  }
+}
+
 // Returns whether the rules allow this edit of a State that has one group.
 fn is_allowed(make_edit: fn(edit State)) -> Bool {
   var before = State {}

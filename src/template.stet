@@ -8,8 +8,15 @@ import ./words { Piece }
 // matching words to outweigh each one.
 const words_per_name = 2
 
-// A value blank has only ever held values. A name blank has held a plain word.
-pub type Slot = fixed(Piece) | value_blank | name_blank
+// When this many templates differ from a message in the same places, those places hold names.
+const lookalikes_needed = 20
+
+pub type Slot = fixed(Piece) | blank(Blank)
+
+pub type Blank =
+  | value  // It has only ever held values.
+  | name   // It has held a plain word, which is only presumed to be a name.
+  | open   // It's known to hold names, since many other templates differ here.
 
 pub data Template is Bytes { slots: List<Slot> }
 
@@ -26,9 +33,16 @@ fn Slot.fit(self, piece: Piece) -> Fit {
   match self {
     :fixed(own) if own == piece => if own.kind is :plain { :same_word } else { :same_gap_or_value }
     :fixed(own) => difference(own.kind, piece.kind)
-    :value_blank => difference(:value, piece.kind)
-    :name_blank => difference(:plain, piece.kind)
+    :blank(:value) => difference(:value, piece.kind)
+    :blank(:name) => difference(:plain, piece.kind)
+    :blank(:open) => if piece.kind is :gap { :clash } else { :other_value }
   }
+}
+
+fn Template.fits(self, pieces: [Piece]) -> List<Fit> {
+  require pieces.size == @slots.size
+
+  List.filled_by(pieces.size, at => @slots[at].fit(pieces[at]))
 }
 
 table difference(had: words.Kind, got: words.Kind) -> Fit {
@@ -42,14 +56,14 @@ table difference(had: words.Kind, got: words.Kind) -> Fit {
 // counts as a match, so a template accepts fewer messages as it widens, and can't wear away.
 pub fn Template.accepts(self, pieces: [Piece], pins: Pins) -> Bool {
   if pieces.size != @slots.size { return false }
-  is_close(List.filled_by(pieces.size, at => @slots[at].fit(pieces[at])))
+  is_close(@fits(pieces))
     and every at in 0..pieces.size { not @slots[at].would_blank_a_pin(pieces[at], pins) }
 }
 
 fn Slot.would_blank_a_pin(self, piece: Piece, pins: Pins) -> Bool {
   match self {
     :fixed(own) => own != piece and (pins.has(own.text) or pins.has(piece.text))
-    :value_blank | :name_blank => pins.has(piece.text)
+    :blank(_) => pins.has(piece.text)
   }
 }
 
@@ -71,8 +85,8 @@ pub fn Template.widened(self, pieces: [Piece]) -> Template {
 fn Slot.widened(self, piece: Piece) -> Slot {
   match @fit(piece) {
     :same_word | :same_gap_or_value | :clash => self
-    :other_value => :value_blank
-    :other_name => :name_blank
+    :other_value => if self is :fixed(_) { :blank(:value) } else { self }
+    :other_name => :blank(:name)
   }
 }
 
@@ -84,11 +98,40 @@ pub fn Template.grew_from(self, earlier: Template) -> Bool {
 
 fn Slot.grew_from(self, earlier: Slot) -> Bool {
   match (earlier, self) {
-    (:fixed(piece), :value_blank) => piece.kind is :value
-    (:fixed(piece), :name_blank) => piece.kind is not :gap
-    (:value_blank, :name_blank) => true
+    (:fixed(piece), :blank(:value)) => piece.kind is :value
+    (:fixed(piece), :blank(:name)) => piece.kind is not :gap
+    (:blank(:value), :blank(:name)) => true
     else => self == earlier
   }
+}
+
+// ## Learning from lookalikes
+
+// Returns the template to start a group with, for a message that none of the others accepted.
+//
+// "ann can't follow bo" has too many names for one template to accept another pair, so each pair
+// would start a group forever. Once enough of them have, the next starts with those blanks open.
+pub fn Template.among(others: [Template], pieces: [Piece], pins: Pins) -> Template {
+  var lookalikes = Map<List<Bool>, Int>()
+  for other in others {
+    if other.slots.size != pieces.size { continue }
+    is_name = other.fits(pieces).map(fit => fit is :other_name)
+    lookalikes.increment(is_name)
+    if lookalikes.get(is_name) != lookalikes_needed { continue }
+
+    opened = Template {
+      slots: List.filled_by(pieces.size, at => if is_name[at] {
+        Slot.blank(:open)
+      } else {
+        Slot.fixed(pieces[at])
+      }),
+    }
+
+    // It's refused if it would blank a pinned word, or have no plain word left.
+    if opened.accepts(pieces, pins) { return opened }
+  }
+
+  Template(pieces)
 }
 
 // ## What a client is sent
@@ -99,7 +142,7 @@ pub fn Template.text(self) -> Text {
   for slot in @slots {
     match slot {
       :fixed(piece) => text.add(piece.text.replace(`{`, `{{`).replace(`}`, `}}`))
-      :value_blank | :name_blank => text.add(`{}`)
+      :blank(_) => text.add(`{}`)
     }
   }
 
@@ -112,7 +155,7 @@ pub fn Template.values(self, pieces: [Piece]) -> List<Text> {
 
   var values = List<Text>()
   for at, slot in @slots {
-    if slot is not :fixed(_) { values.push(pieces[at].text) }
+    if slot is :blank(_) { values.push(pieces[at].text) }
   }
 
   values
