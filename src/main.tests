@@ -175,6 +175,62 @@ test "the server doesn't start without a long token" {
   })
 }
 
+test "with a full disk, known messages are answered and new ones get no number" {
+  with_server(() => {
+    expect group_of("bad password") == 1
+    set_disk_fault(:full)
+    expect field(report("connection refused"), "error") == "unavailable"
+    expect group_of("bad password") == 1
+
+    set_disk_fault(:ok)
+    expect group_of("connection refused") == 2
+  })
+}
+
+test "a number isn't told to anyone before it's on disk" {
+  with_server(() => {
+    set_disk_fault(:slow(2s))
+    (numbers, _) = tasks.all(
+      () => tasks.map_index(3, i => {
+        wait(200ms * i)
+        group_of("bad password", "client-{i}")
+      }),
+      () => {
+        wait(1s)
+        power_loss()
+      },
+    )
+    expect numbers.all(number => number is none)
+  })
+}
+
+// This runs many times, with a crash, a power loss, a full disk or a failed sync at each step.
+test "whatever fails, a number that was given out stays with its failure" {
+  with_server(() => {
+    messages = ["disk 1 is full", "bad password", "disk 2 is full"]
+    numbers = simulate(() => messages.map(message => group_of(message, message)))
+    newcomer = group_of("connection refused") else panic("the server didn't recover")
+
+    power_loss()
+    start([])
+    expect group_of("connection refused") == newcomer
+    for at, message in messages {
+      number = group_of(message) else panic("the server didn't recover")
+      expect number != newcomer
+      expect numbers[at] is none or numbers[at] == number
+    }
+  })
+}
+
+test "whatever fails, a confirmed pin is kept" {
+  with_server(() => {
+    expect group_of("status 500") == 1
+    reply = simulate(() => pin("404"))
+    number = group_of("status 404")
+    expect number == 2 or (number == 1 and field(reply, "pinned") is none)
+  })
+}
+
 test "a shutdown answers a request that has begun" {
   with_server(() => {
     since = checkpoint()

@@ -25,7 +25,7 @@ pub Request is Json { tag = :member("op") }
 pub data Pinned { pinned: Text }
 pub Pinned is Json
 
-pub type Problem = bad_request | forbidden | unavailable
+pub type Problem = bad_request | forbidden | crowded | unavailable
 pub data Refusal { error: Problem, detail: Text }
 pub Refusal is Json
 

@@ -4,7 +4,7 @@ import server/rules
 import ./operator { Operator, Token }
 import ./pins
 import ./protocol { Pinned, Refusal, Report }
-import ./state { database, Grouped, Sighting }
+import ./state { database, Crowded, Grouped, Sighting }
 
 // Returns none for a datagram that gets no reply.
 pub fn respond(datagram: [u8], token: Token) -> Text? {
@@ -21,6 +21,10 @@ pub fn respond(datagram: [u8], token: Token) -> Text? {
   } catch e {
     match e {
       Refusal(refusal) => protocol.reply(id, refusal)
+      Crowded(_) => protocol.reply(id, Refusal {
+        error: :crowded,
+        detail: "too many groups have these frames and this punctuation",
+      })
       error.Error(failure) => {
         Log.line("can't save a change: {failure}")
         protocol.reply(id, Refusal { error: :unavailable, detail: "can't save now, so try again" })

@@ -7,6 +7,11 @@ import ./pins { Pins }
 import ./template { Template }
 import ./words { Piece }
 
+// A report is compared with every group of its shape, so these bound the time that one can take.
+// They also keep a single runaway fault from filling the server.
+const max_groups_per_shape = 2_000
+const max_pieces_per_shape = 250_000
+
 // One error, as an application reported it.
 pub data Sighting { shape: Shape, frames: List<Text>, pieces: List<Piece> }
 
@@ -89,7 +94,11 @@ fn State.oldest_accepting(self, sighting: Sighting) -> (Int, Group)? {
 
 // Returns what `learn` would, or none if there's something to learn.
 pub fn State.recognize(self, sighting: Sighting) -> Grouped? {
-  (number, group) = try @oldest_accepting(sighting)
+  (number, group) = @oldest_accepting(sighting) else {
+    @check_room(sighting)
+    return none
+  }
+
   if group.template.widened(sighting.pieces) != group.template { return none }
   Grouped(number, group.template, sighting.pieces)
 }
@@ -102,7 +111,17 @@ pub fn State.learn(edit self, sighting: Sighting) -> Grouped {
   Grouped(number, template, sighting.pieces)
 }
 
+pub data Crowded {}
+
+fn State.check_room(self, sighting: Sighting) {
+  groups = @groups.count_by(it => it.shape, sighting.shape) + 1
+  if groups > max_groups_per_shape or groups * sighting.pieces.size > max_pieces_per_shape {
+    fail Crowded {}
+  }
+}
+
 fn State.start_group(edit self, sighting: Sighting) -> Grouped {
+  @check_room(sighting)
   number = @groups.size() + 1
   template = Template.among(@templates_from_same_code(sighting), sighting.pieces, @pins)
   @groups.insert(number, Group { shape: sighting.shape, frames: sighting.frames, template })

@@ -103,6 +103,16 @@ test "lookalikes teach nothing without frames, or without a word in common" {
   }
 }
 
+test "a shape has room for 2,000 groups, and a full one doesn't hold up the rest" {
+  var state = State {}
+  for n in 1..2_000 { _ = state.start_group(Sighting(name(n), [])) }
+
+  expect state.number_for("last") == 2_000
+  expect state.number_for("extra") fails Crowded {}
+  expect state.number_for("last") == 2_000
+  expect state.number_for("another shape") == 2_001
+}
+
 // Returns whether the rules allow this edit of a State that has one group.
 fn is_allowed(make_edit: fn(edit State)) -> Bool {
   var before = State {}

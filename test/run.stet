@@ -9,7 +9,8 @@ import tasks
 
 const token = "0123456789abcdef"
 
-data Grouped is Json { group: Int }
+data Grouped is Json { group: Int, template: Text, values: List<Text> }
+data Refusal is Json { error: Text }
 
 fn start_server(port: net.Port) -> exec.Child {
   program = Env.get("PROGRAM") else panic("PROGRAM isn't set")
@@ -33,9 +34,41 @@ fn ask(socket: net.Socket, request: Str) -> List<u8> {
   reply
 }
 
+// Its id is the longest allowed, and takes the most room that one can in JSON.
+fn report(socket: net.Socket, message: Str) -> List<u8> {
+  id = "\u{1}".repeat(128)
+  ask(socket, json.object().put("op", "report").put("id", id).put("message", message).finish())
+}
+
 fn group_of(socket: net.Socket, message: Str) -> Int {
-  request = json.object().put("op", "report").put("message", message).finish()
-  json.decode<Grouped>(ask(socket, request)).group
+  json.decode<Grouped>(report(socket, message)).group
+}
+
+fn check_one_fault(socket: net.Socket) {
+  var numbers = Set<Int>()
+  for order in 0..20_000 {
+    user = ["ann", "bo", "cy"][order % 3]
+    numbers.add(group_of(socket, "can't charge {user} for order {order}"))
+  }
+
+  if numbers.size != 1 { panic("one fault got several numbers") }
+}
+
+// Each message has 8,192 bytes, chosen to make its reply as large as it can be.
+fn check_largest_replies(socket: net.Socket) {
+  _ = group_of(socket, "\u{1}".repeat(8_192))
+  for gap in ["\u{1}", `{`] {
+    _ = group_of(socket, "x{gap}" + "1{gap}".repeat(4_095))
+    reply = json.decode<Grouped>(report(socket, "x{gap}" + "2{gap}".repeat(4_095)))
+    if reply.values.join("") != "2".repeat(4_095) { panic("a large reply lost values") }
+  }
+}
+
+fn check_crowding(socket: net.Socket) {
+  for n in 0..31 { _ = group_of(socket, "{n}" + " 1".repeat(4_000)) }
+
+  refusal = json.decode<Refusal>(report(socket, "31" + " 1".repeat(4_000)))
+  if refusal.error != "crowded" { panic("a full shape wasn't reported") }
 }
 
 fn main() {
@@ -43,6 +76,9 @@ fn main() {
   :ok(socket) = Udp.connect("127.0.0.1", port) else panic("there's no socket")
 
   first = start_server(port)
+  check_one_fault(socket)
+  check_largest_replies(socket)
+  check_crowding(socket)
   number = group_of(socket, "disk full")
   _ = exec.stop(first, :kill, 10s)
 
