@@ -34,6 +34,9 @@ pub fn respond(datagram: [u8], token: Token) -> Text? {
 }
 
 fn group(report: Report) -> Grouped {
+  // **Exactness.** Filling the template with the values gives back the message.
+  claim if succeeds { result.message() == report.message.bytes }
+
   sighting = Sighting(report.message, report.frames)
 
   // Most reports teach nothing, and needn't wait for the disk or for other changes.

@@ -3,6 +3,7 @@ import json { Json }
 import sha256
 import server/saved_state
 import server/store
+import ./notation
 import ./pins { Pins }
 import ./template { Template }
 import ./words { Piece }
@@ -20,6 +21,8 @@ pub data Sighting { shape: Shape, frames: List<Text>, pieces: List<Piece> }
 pub type Shape = [u8; 32]
 
 pub fn Sighting.new(message: Str, frames: List<Text>) -> Sighting {
+  claim words.joined(result.pieces) == message.bytes and result.frames == frames
+
   pieces = words.split(message)
   Sighting { shape: shape_of(frames, pieces), frames, pieces }
 }
@@ -78,8 +81,14 @@ pub State is saved_state.Stored {
 pub data Grouped { group: Int, template: Text, values: List<Text> }
 pub Grouped is Json
 
+pub spec fn Grouped.message(self) -> [u8]? { notation.filled(@template.bytes, @values) }
+
 fn Grouped.new(number: Int, template: Template, pieces: [Piece]) -> Grouped {
-  Grouped { group: number, template: template.text(), values: template.values(pieces) }
+  proved require template.covers(pieces)
+  claim result.message() == words.joined(pieces)
+
+  written = template.write(pieces)
+  Grouped { group: number, template: written.template, values: written.values }
 }
 
 // It has to be the oldest, and not the closest. A group that refuses a message refuses it forever,
@@ -94,6 +103,8 @@ fn State.oldest_accepting(self, sighting: Sighting) -> (Int, Group)? {
 
 // Returns what `learn` would, or none if there's something to learn.
 pub fn State.recognize(self, sighting: Sighting) -> Grouped? {
+  claim if succeeds and result is some(known) { known.message() == words.joined(sighting.pieces) }
+
   (number, group) = @oldest_accepting(sighting) else {
     @check_room(sighting)
     return none
@@ -105,6 +116,8 @@ pub fn State.recognize(self, sighting: Sighting) -> Grouped? {
 
 // Puts the sighting in a group, widening that group's template or starting a new one as needed.
 pub fn State.learn(edit self, sighting: Sighting) -> Grouped {
+  claim if succeeds { result.message() == words.joined(sighting.pieces) }
+
   (number, group) = @oldest_accepting(sighting) else return @start_group(sighting)
   template = group.template.widened(sighting.pieces)
   if template != group.template { @groups.put(number, Group { ..group, template }) }

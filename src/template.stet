@@ -1,6 +1,7 @@
 // A template is what a group's messages have in common. It starts as one message, and widens as its
 // words turn into blanks.
 import bytes { Bytes }
+import ./notation { Written }
 import ./pins { Pins }
 import ./words { Piece }
 
@@ -20,7 +21,16 @@ pub type Blank =
 
 pub data Template is Bytes { slots: List<Slot> }
 
+// Whether the message differs from the template only in its blanks.
+pub spec fn Template.covers(self, pieces: [Piece]) -> Bool {
+  pieces.size == @slots.size and every at in 0..pieces.size {
+    if @slots[at] is :fixed(own) { own == pieces[at] }
+  }
+}
+
 pub fn Template.new(pieces: [Piece]) -> Template {
+  claim result.covers(pieces)
+
   Template { slots: pieces.map(piece => Slot.fixed(piece)) }
 }
 
@@ -55,6 +65,10 @@ table difference(had: words.Kind, got: words.Kind) -> Fit {
 // Whether the message is the same failure, so that the template may widen to take it. A blank never
 // counts as a match, so a template accepts fewer messages as it widens, and can't wear away.
 pub fn Template.accepts(self, pieces: [Piece], pins: Pins) -> Bool {
+  claim if result {
+    pieces.size == @slots.size and @widened(pieces).covers(pieces)
+  }
+
   if pieces.size != @slots.size { return false }
   is_close(@fits(pieces))
     and every at in 0..pieces.size { not @slots[at].would_blank_a_pin(pieces[at], pins) }
@@ -112,6 +126,8 @@ fn Slot.grew_from(self, earlier: Slot) -> Bool {
 // "ann can't follow bo" has too many names for one template to accept another pair, so each pair
 // would start a group forever. Once enough of them have, the next starts with those blanks open.
 pub fn Template.among(others: [Template], pieces: [Piece], pins: Pins) -> Template {
+  claim result.covers(pieces)
+
   var lookalikes = Map<List<Bool>, Int>()
   for other in others {
     if other.slots.size != pieces.size { continue }
@@ -136,27 +152,20 @@ pub fn Template.among(others: [Template], pieces: [Piece], pins: Pins) -> Templa
 
 // ## What a client is sent
 
-// A blank is written as {}, and a message's own braces are doubled.
-pub fn Template.text(self) -> Text {
-  var text = ""
-  for slot in @slots {
+// Returns the template's text, and the words of the message that stand in its blanks.
+pub fn Template.write(self, pieces: [Piece]) -> Written {
+  proved require @covers(pieces)
+  claim result.message() == words.joined(pieces)
+
+  var written = Written {}
+  for at, slot in @slots {
+    invariant written.message() == words.joined(pieces[..at])
+
     match slot {
-      :fixed(piece) => text.add(piece.text.replace(`{`, `{{`).replace(`}`, `}}`))
-      :blank(_) => text.add(`{}`)
+      :fixed(own) => written.add_text(own.text)
+      :blank(_) => written.add_blank(pieces[at].text)
     }
   }
 
-  text
-}
-
-// Returns the words of the message that stand in the blanks.
-pub fn Template.values(self, pieces: [Piece]) -> List<Text> {
-  require pieces.size == @slots.size
-
-  var values = List<Text>()
-  for at, slot in @slots {
-    if slot is :blank(_) { values.push(pieces[at].text) }
-  }
-
-  values
+  written
 }

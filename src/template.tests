@@ -10,7 +10,7 @@ fn shared(messages: [Str], pinned: [Str] = []) -> Text? {
     template = template.widened(pieces)
   }
 
-  template.text()
+  template.write(words.split(messages[0])).template
 }
 
 test "any number of values may vary" {
@@ -51,7 +51,8 @@ test "a message's own braces aren't blanks" {
 
 test "the values are the words in the blanks" {
   pieces = words.split("user bo has 7 of 9")
-  expect Template(words.split("user ann has 5 of 9")).widened(pieces).values(pieces) == ["bo", "7"]
+  expect Template(words.split("user ann has 5 of 9")).widened(pieces).write(pieces).values
+    == ["bo", "7"]
 }
 
 test "a pinned word doesn't vary, whether it comes first, second or after its blank" {

@@ -13,9 +13,18 @@ type Class = gap | spaced | unspaced
 
 const quotes = "\"'`‘’“”„«»「」"
 
+pub spec fn joined(pieces: [Piece]) -> [u8] {
+  last = pieces.last() else return []
+  joined(pieces[..pieces.size - 1]) + last.text.bytes
+}
+
 pub fn split(message: Str) -> List<Piece> {
+  claim joined(result) == message.bytes
+
   var pieces = List<Piece>(), start = 0
   for end in boundaries(message) {
+    invariant 0 <= start <= message.size and joined(pieces) == message.bytes[..start]
+
     pieces.push(piece(message, start, end))
     start = end
   }
