@@ -1,5 +1,7 @@
 // A template is what a group's messages have in common. It starts as one message, and widens as its
 // words turn into blanks.
+part template_laws
+
 import bytes { Bytes }
 import ./notation { Written }
 import ./pins { Pins }
@@ -21,15 +23,8 @@ pub type Blank =
 
 pub data Template is Bytes { slots: List<Slot> }
 
-// Whether the message differs from the template only in its blanks.
-pub spec fn Template.covers(self, pieces: [Piece]) -> Bool {
-  pieces.size == @slots.size and every at in 0..pieces.size {
-    if @slots[at] is :fixed(own) { own == pieces[at] }
-  }
-}
-
 pub fn Template.new(pieces: [Piece]) -> Template {
-  claim result.covers(pieces)
+  claim every pins: Pins { result.holds(pieces, pins) }
 
   Template { slots: pieces.map(piece => Slot.fixed(piece)) }
 }
@@ -51,6 +46,9 @@ fn Slot.fit(self, piece: Piece) -> Fit {
 
 fn Template.fits(self, pieces: [Piece]) -> List<Fit> {
   require pieces.size == @slots.size
+  claim every fit: Fit {
+    result.count(each => each == fit) == @tally(pieces, fit, pieces.size)
+  }
 
   List.filled_by(pieces.size, at => @slots[at].fit(pieces[at]))
 }
@@ -65,6 +63,7 @@ table difference(had: words.Kind, got: words.Kind) -> Fit {
 // Whether the message is the same failure, so that the template may widen to take it. A blank never
 // counts as a match, so a template accepts fewer messages as it widens, and can't wear away.
 pub fn Template.accepts(self, pieces: [Piece], pins: Pins) -> Bool {
+  claim result == @would_accept(pieces, pins)
   claim if result {
     pieces.size == @slots.size and @widened(pieces).covers(pieces)
   }
@@ -126,7 +125,7 @@ fn Slot.grew_from(self, earlier: Slot) -> Bool {
 // "ann can't follow bo" has too many names for one template to accept another pair, so each pair
 // would start a group forever. Once enough of them have, the next starts with those blanks open.
 pub fn Template.among(others: [Template], pieces: [Piece], pins: Pins) -> Template {
-  claim result.covers(pieces)
+  claim result.holds(pieces, pins)
 
   var lookalikes = Map<List<Bool>, Int>()
   for other in others {
