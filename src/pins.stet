@@ -17,6 +17,10 @@ pub fn Pins.new() -> Pins { Pins {} }
 
 pub fn Pins.has(self, word: Text) -> Bool { @pinned.has(word) }
 
+pub spec fn Pins.has_none_of(self, texts: [Text]) -> Bool {
+  every text in texts { @pinned.row(text) is none }
+}
+
 pub fn Pins.add(edit self, word: Word) { @pinned.put(word, Pin {}) }
 
 pub fn Pins.keeps_all(self, earlier: Pins) -> Bool {

@@ -47,7 +47,7 @@ fn group(report: Report) -> Grouped {
 fn pin(_by: Operator, word: pins.Word) -> Pinned {
   database.change(rules.no_caller(), (state, tx) => {
     tx.allow_when_full()  // A flood of reports mustn't lock the operators out.
-    state.pins.add(word)
+    state.pin(word)
   })
 
   Pinned { pinned: word }

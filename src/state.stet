@@ -1,11 +1,13 @@
 // What the server has learned, and the rules that every change to it has to follow.
+part state_laws
+
 import json { Json }
 import sha256
 import server/saved_state
 import server/store
 import ./notation
 import ./pins { Pins }
-import ./template { Template }
+import ./template { Template, refusal_is_final, widening_keeps_messages }
 import ./words { Piece }
 
 // A report is compared with every group of its shape, so these bound the time that one can take.
@@ -57,9 +59,9 @@ fn Group.grew_from(self, earlier: Group) -> Bool {
 }
 
 pub type State {
-  // A group's key is its number. None is ever removed, so they're numbered from 1 with no holes.
+  // A group's key is its number. None is ever removed, so no number comes up twice.
   groups: store.Table<Int, Group, store.InMemory, GroupIndexes> = store.Table(),
-  pub pins: Pins = Pins(),
+  pub readonly pins: Pins = Pins(),
 }
 
 pub State is store.Tables
@@ -72,8 +74,10 @@ pub State is saved_state.Stored {
       earlier is not some(was) or (later is some(now) and now.grew_from(was))
     })
 
-    tx.guard_rule("a number stays with its failure", groups_last)
-    tx.guard_rule("a pinned word stays pinned", after.pins.keeps_all(before.pins))
+    kept_groups = tx.keeps_rule("a number stays with its failure", groups_last)
+    proved require kept_groups
+    kept_pins = tx.keeps_rule("a pinned word stays pinned", after.pins.keeps_all(before.pins))
+    proved require kept_pins
   }
 }
 
@@ -86,6 +90,9 @@ pub spec fn Grouped.message(self) -> [u8]? { notation.filled(@template.bytes, @v
 fn Grouped.new(number: Int, template: Template, pieces: [Piece]) -> Grouped {
   proved require template.covers(pieces)
   claim result.message() == words.joined(pieces)
+  claim every pins: Pins {
+    if template.holds(pieces, pins) { pins.has_none_of(result.values) }
+  }
 
   written = template.write(pieces)
   Grouped { group: number, template: written.template, values: written.values }
@@ -94,6 +101,14 @@ fn Grouped.new(number: Int, template: Template, pieces: [Piece]) -> Grouped {
 // It has to be the oldest, and not the closest. A group that refuses a message refuses it forever,
 // so this way nothing that's learned later can take the message away from its group.
 fn State.oldest_accepting(self, sighting: Sighting) -> (Int, Group)? {
+  claim if result is some((number, group)) {
+    @groups.row(number) == group and @is_open_to(number, sighting)
+  }
+
+  claim every other: Int {
+    if @is_open_to(other, sighting) { result is some((number, _)) and number <= other }
+  }
+
   for row in @groups.all_with_key(it => it.shape, sighting.shape) {
     if row.value().accepts(sighting, @pins) { return (row.key(), row.value()) }
   }
@@ -104,6 +119,11 @@ fn State.oldest_accepting(self, sighting: Sighting) -> (Int, Group)? {
 // Returns what `learn` would, or none if there's something to learn.
 pub fn State.recognize(self, sighting: Sighting) -> Grouped? {
   claim if succeeds and result is some(known) { known.message() == words.joined(sighting.pieces) }
+  claim if succeeds and result is some(known) { @files_under(known.group, sighting) }
+  claim if succeeds and result is some(known) { @pins.has_none_of(known.values) }
+  claim every number: Int {
+    if @files_under(number, sighting) { succeeds and result?.group == number }
+  }
 
   (number, group) = @oldest_accepting(sighting) else {
     @check_room(sighting)
@@ -117,11 +137,53 @@ pub fn State.recognize(self, sighting: Sighting) -> Grouped? {
 // Puts the sighting in a group, widening that group's template or starting a new one as needed.
 pub fn State.learn(edit self, sighting: Sighting) -> Grouped {
   claim if succeeds { result.message() == words.joined(sighting.pieces) }
+  claim if succeeds { @files_under(result.group, sighting) }
+
+  // **Pins.** No pinned word is ever in a blank.
+  claim if succeeds { @pins.has_none_of(result.values) }
+
+  // **Lasting numbers.** A sighting that has a number gets it again, and no other loses its own.
+  claim every number: Int {
+    if (old self).files_under(number, sighting) { succeeds and result.group == number }
+  }
+
+  claim every number: Int {
+    every other: Sighting {
+      if (old self).files_under(number, other) { @files_under(number, other) }
+    }
+  }
 
   (number, group) = @oldest_accepting(sighting) else return @start_group(sighting)
   template = group.template.widened(sighting.pieces)
+  prove template.is_widening(group.template, sighting.pieces, @pins)
+  proof widening_keeps_messages(group.template, template, sighting.pieces, sighting.pieces, @pins)
+  prove every other: Sighting {
+    (if group.template.holds(other.pieces, @pins) { template.holds(other.pieces, @pins) })
+      and (if template.would_accept(other.pieces, @pins) {
+        group.template.would_accept(other.pieces, @pins)
+      })
+  } by {
+    widening_keeps_messages(group.template, template, sighting.pieces, other.pieces, @pins)
+    refusal_is_final(group.template, template, sighting.pieces, other.pieces, @pins)
+  }
+
   if template != group.template { @groups.put(number, Group { ..group, template }) }
   Grouped(number, template, sighting.pieces)
+}
+
+pub fn State.pin(edit self, word: pins.Word) {
+  claim every text: Text { @pins.has(text) == (text == word or (old @pins).has(text)) }
+
+  // A pin only moves the messages that have its word in a blank.
+  claim every number: Int {
+    every other: Sighting {
+      if (old self).files_under(number, other) and not @has_in_blank(number, other, word) {
+        @files_under(number, other)
+      }
+    }
+  }
+
+  @pins.add(word)
 }
 
 pub data Crowded {}
@@ -135,10 +197,20 @@ fn State.check_room(self, sighting: Sighting) {
 
 fn State.start_group(edit self, sighting: Sighting) -> Grouped {
   @check_room(sighting)
-  number = @groups.size() + 1
+  number = @next_number()
   template = Template.among(@templates_from_same_code(sighting), sighting.pieces, @pins)
   @groups.insert(number, Group { shape: sighting.shape, frames: sighting.frames, template })
   Grouped(number, template, sighting.pieces)
+}
+
+fn State.next_number(self) -> Int {
+  claim every used: Int {
+    if @groups.row(used) is not none { used < result }
+  }
+
+  var newest_first = @groups.all().reversed()
+  newest = newest_first.next() else return 1
+  newest.key() + 1
 }
 
 // Without frames, messages that look alike may come from anywhere, as "failed to open file" and

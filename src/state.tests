@@ -52,7 +52,7 @@ test "pins keep messages apart, even in groups that mixed them before" (
 ) {
   var state = State {}
   for line in lines[..lines.size / 2] { _ = state.learn(line.sighting()) }
-  for word in pinned { state.pins.add(word.text) }
+  for word in pinned { state.pin(word.text) }
 
   var seen = Map<Int, List<Word>>()
   for line in lines {
@@ -90,7 +90,7 @@ test "names that outnumber the other words are learned after twenty groups" {
   expect state.learn(follow_error(50))
     == Grouped { group: 21, template: `{} can't follow {}`, values: ["fa", "fb"] }
 
-  state.pins.add("fa")
+  state.pin("fa")
   expect state.learn(follow_error(50))
     == Grouped { group: 22, template: "fa can't follow fb", values: [] }
 }

@@ -155,10 +155,16 @@ pub fn Template.among(others: [Template], pieces: [Piece], pins: Pins) -> Templa
 pub fn Template.write(self, pieces: [Piece]) -> Written {
   proved require @covers(pieces)
   claim result.message() == words.joined(pieces)
+  claim every pins: Pins {
+    if @holds(pieces, pins) { pins.has_none_of(result.values) }
+  }
 
   var written = Written {}
   for at, slot in @slots {
     invariant written.message() == words.joined(pieces[..at])
+    invariant every pins: Pins {
+      if @holds(pieces, pins) { pins.has_none_of(written.values) }
+    }
 
     match slot {
       :fixed(own) => written.add_text(own.text)

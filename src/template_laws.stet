@@ -11,6 +11,9 @@ pub spec fn Template.covers(self, pieces: [Piece]) -> Bool {
 // How many of the message's first `end` pieces fit in this way.
 spec fn Template.tally(self, pieces: [Piece], fit: Fit, end: Int) -> Int {
   claim result >= 0
+  claim if end <= pieces.size and end <= @slots.size {
+    (result > 0) == any at in 0..end { @slots[at].fit(pieces[at]) == fit }
+  }
 
   if end <= 0 or end > pieces.size or end > @slots.size { return 0 }
   @tally(pieces, fit, end - 1) + Int(@slots[end - 1].fit(pieces[end - 1]) == fit)
@@ -91,4 +94,12 @@ pub proof fn refusal_is_final(
   claim if not earlier.would_accept(pieces, pins) { not later.would_accept(pieces, pins) }
 
   fits_only_worsen(earlier, later, pieces, pieces.size)
+}
+
+// ## A template never wears away
+
+pub proof fn a_plain_word_remains(template: Template, pieces: [Piece], pins: Pins) {
+  require template.holds(pieces, pins)
+  require any slot in template.slots { slot is :blank(_) }
+  claim any slot in template.slots { slot is :fixed(piece) and piece.kind is :plain }
 }

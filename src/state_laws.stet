@@ -1,0 +1,35 @@
+// What's proved about groups, and the terms that it's stated in. None of this runs.
+part of state
+
+spec fn State.is_open_to(self, number: Int, sighting: Sighting) -> Bool {
+  @groups.row(number) is some(group)
+    and group.shape == sighting.shape
+    and group.frames == sighting.frames
+    and group.template.would_accept(sighting.pieces, @pins)
+}
+
+// Whether this is the sighting's number: that group holds it, and no older one would accept it.
+pub spec fn State.files_under(self, number: Int, sighting: Sighting) -> Bool {
+  @is_open_to(number, sighting)
+    and @groups.row(number) is some(group)
+    and group.template.holds(sighting.pieces, @pins)
+    and every older: Int {
+      if older < number { not @is_open_to(older, sighting) }
+    }
+}
+
+pub spec fn State.has_in_blank(self, number: Int, sighting: Sighting, word: Str) -> Bool {
+  @groups.row(number) is some(group) and any at, piece in sighting.pieces {
+    piece.text == word and group.template.slots.get(at) is some(:blank(_))
+  }
+}
+
+// **Keeping apart.** Two sightings with one number have the same frames, and the same pinned words
+// in the same places.
+pub proof fn groups_keep_failures_apart(state: State, number: Int, a: Sighting, b: Sighting) {
+  require state.files_under(number, a), state.files_under(number, b)
+  claim a.frames == b.frames and a.pieces.size == b.pieces.size
+  claim every at, piece in a.pieces {
+    if state.pins.has(piece.text) { b.pieces[at] == piece }
+  }
+}
