@@ -40,9 +40,7 @@ fn escape(text: Str) -> Text {
   claim result.bytes == with_doubled_braces(text.bytes)
 
   var escaped = List<u8>()
-  for at, byte in text.bytes {
-    invariant escaped == with_doubled_braces(text.bytes[..at])
-
+  for byte in text.bytes {
     escaped.push(byte)
     if byte is '{' | '}' { escaped.push(byte) }
   }

@@ -156,7 +156,6 @@ pub fn State.learn(edit self, sighting: Sighting) -> Grouped {
   (number, group) = @oldest_accepting(sighting) else return @start_group(sighting)
   template = group.template.widened(sighting.pieces)
   prove template.is_widening(group.template, sighting.pieces, @pins)
-  proof widening_keeps_messages(group.template, template, sighting.pieces, sighting.pieces, @pins)
   prove every other: Sighting {
     (if group.template.holds(other.pieces, @pins) { template.holds(other.pieces, @pins) })
       and (if template.would_accept(other.pieces, @pins) {

@@ -162,9 +162,6 @@ pub fn Template.write(self, pieces: [Piece]) -> Written {
   var written = Written {}
   for at, slot in @slots {
     invariant written.message() == words.joined(pieces[..at])
-    invariant every pins: Pins {
-      if @holds(pieces, pins) { pins.has_none_of(written.values) }
-    }
 
     match slot {
       :fixed(own) => written.add_text(own.text)
