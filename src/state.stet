@@ -13,7 +13,8 @@ import ./words { Piece }
 // A report is compared with every group of its shape, so these bound the time that one can take.
 // They also keep a single runaway fault from filling the server.
 const max_groups_per_shape = 2_000
-const max_pieces_per_shape = 250_000
+const max_bytes_per_shape = 4_000_000
+const overhead_per_text = 16
 
 // One error, as an application reported it.
 pub data Sighting { shape: Shape, frames: List<Text>, pieces: List<Piece> }
@@ -187,9 +188,15 @@ pub fn State.pin(edit self, word: pins.Word) {
 
 pub data Crowded {}
 
+// Roughly how many bytes a group takes if it starts from this sighting.
+fn Sighting.stored_size(self) -> Int {
+  @frames.sum(frame => frame.size + overhead_per_text)
+    + @pieces.sum(piece => piece.text.size + overhead_per_text)
+}
+
 fn State.check_room(self, sighting: Sighting) {
   groups = @groups.count_by(it => it.shape, sighting.shape) + 1
-  if groups > max_groups_per_shape or groups * sighting.pieces.size > max_pieces_per_shape {
+  if groups > max_groups_per_shape or groups * sighting.stored_size() > max_bytes_per_shape {
     fail Crowded {}
   }
 }

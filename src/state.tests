@@ -113,6 +113,14 @@ test "a shape has room for 2,000 groups, and a full one doesn't hold up the rest
   expect state.number_for("another shape") == 2_001
 }
 
+test "a shape with very large frames has room for fewer groups" {
+  var state = State {}
+  frames = List.filled(100, "f".repeat(640))
+  for n in 1..=60 { expect state.learn(Sighting(name(n), frames)).group == n }
+
+  expect state.learn(Sighting("extra", frames)) fails Crowded {}
+}
+
 // Returns whether the rules allow this edit of a State that has one group.
 fn is_allowed(make_edit: fn(edit State)) -> Bool {
   var before = State {}

@@ -65,9 +65,9 @@ fn check_largest_replies(socket: net.Socket) {
 }
 
 fn check_crowding(socket: net.Socket) {
-  for n in 0..31 { _ = group_of(socket, "{n}" + " 1".repeat(4_000)) }
+  for n in 0..29 { _ = group_of(socket, "{n}" + " 1".repeat(4_000)) }
 
-  refusal = json.decode<Refusal>(report(socket, "31" + " 1".repeat(4_000)))
+  refusal = json.decode<Refusal>(report(socket, "29" + " 1".repeat(4_000)))
   if refusal.error != "crowded" { panic("a full shape wasn't reported") }
 }
 
