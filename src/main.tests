@@ -4,6 +4,7 @@ import tasks
 import server/scenarios {
   checkpoint, power_loss, send_sigterm, set_disk_fault, start, udp_connect_to, wait, write_bytes,
 }
+import ./client { fill }
 
 with scenarios
 
@@ -49,6 +50,18 @@ test "a template widens as its words vary, and another failure starts a new one"
       == `{"group":1,"template":"user {} has {} tries","values":["bo","4"]}`
     expect report("disk sda lost 4 blocks")
       == `{"group":2,"template":"disk sda lost 4 blocks","values":[]}`
+  })
+}
+
+test "a client gets its exact message back, however odd" {
+  with_server(() => {
+    for odd in [`{}`, `}{{`, "\"\\", "\0\r\n\t  ", "e\u{301}\u{2028}\u{feff}", "💥用户"] {
+      for count in 1..=2 {
+        message = "{odd}{count}{odd} failed {odd}"
+        answer = json.decode<state.Grouped>(report(message))
+        expect fill(answer.template, answer.values) == message
+      }
+    }
   })
 }
 
