@@ -156,6 +156,8 @@ pub fn State.learn(edit self, sighting: Sighting) -> Grouped {
 
   (number, group) = @oldest_accepting(sighting) else return @start_group(sighting)
   template = group.template.widened(sighting.pieces)
+
+  // The wider template keeps its own messages, and takes none from a newer group.
   prove template.is_widening(group.template, sighting.pieces, @pins)
   prove every other: Sighting {
     (if group.template.holds(other.pieces, @pins) { template.holds(other.pieces, @pins) })

@@ -1,4 +1,5 @@
-// Splits a message into its words and the gaps between them.
+// Splits a message into its words and the gaps between them. Saved templates are made of these
+// pieces, so a change to how a message is split would give it a new number.
 import unicode
 
 // A gap is spaces and punctuation. A value is a word that looks like data, such as a number, a path
