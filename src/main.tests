@@ -108,6 +108,47 @@ test "a bad request is refused, and takes no number" {
   })
 }
 
+test "a report may have 100 frames, and no more" {
+  with_server(() => {
+    request = json.object().put("op", "report").put("message", "disk full")
+    expect field(send((copy request).put("frames", List.filled(101, "f")).finish()), "error")
+      == "bad_request"
+
+    // The last frame counts as much as the first.
+    numbers = ["f", "g", "f"].map(last => {
+      field(send((copy request).put("frames", List.filled(99, "f") + [last]).finish()), "group")
+    })
+
+    expect numbers == ["1", "2", "1"]
+  })
+}
+
+test "an id may have 128 bytes, and a request with a longer one does nothing" {
+  with_server(() => {
+    longest = each("x".repeat(128), "é".repeat(64))
+    for rest in [
+      `"op":"report","message":"disk full"}`,
+      `"op":"pin","word":"404","token":"` + token + `"}`,
+    ] {
+      refusal = send(`{"id":"` + longest + `x",` + rest)
+      expect field(refusal, "error") == "bad_request" and field(refusal, "id") is none
+    }
+
+    reply = send(`{"id":"` + longest + `","op":"report","message":"status 404"}`)
+    expect field(reply, "id") == longest and field(reply, "group") == "1"
+    expect group_of("status 500") == 1
+  })
+}
+
+test "the limits on a message and a pinned word count bytes" {
+  with_server(() => {
+    expect field(report("é".repeat(4_096) + "x"), "error") == "bad_request"
+    expect group_of("é".repeat(4_096)) == 1
+    expect field(pin("é".repeat(512) + "x"), "error") == "bad_request"
+    expect field(pin("é".repeat(512)), "pinned") == "é".repeat(512)
+  })
+}
+
 test "a datagram that isn't a request gets no reply, and nor does a reply" {
   with_server(() => {
     for junk in ["hello", "[]", `{}`, `{"op":`] { expect send(junk) == "" }
@@ -197,6 +238,40 @@ test "with a full disk, known messages are answered and new ones get no number" 
 
     set_disk_fault(:ok)
     expect group_of("connection refused") == 2
+  })
+}
+
+test "with a full disk, an operator can still pin a word" {
+  with_server(() => {
+    expect group_of("status 500") == 1 and group_of("status 404") == 1
+
+    // Unlike `set_disk_fault(:full)`, this lets the store use the room that it had set aside.
+    scenarios.main_host().edit_disk(disk => { disk.free_bytes = 0 })
+    expect field(report("connection refused"), "error") == "unavailable"
+    expect pin("404") == `{"pinned":"404"}`
+
+    // The pin holds, though there's no room for the group that its word now needs.
+    expect field(report("status 404"), "error") == "unavailable"
+    expect group_of("status 500") == 1
+
+    power_loss()
+    scenarios.main_host().edit_disk(disk => { disk.free_bytes = 100_000_000 })
+    start([])
+    expect group_of("status 404") == 2
+  })
+}
+
+test "with DATA_THERE, the server starts with its data and not without" {
+  with_server(() => {
+    expect group_of("disk full") == 1
+    send_sigterm()
+    start(["DATA_THERE=1"])
+    expect group_of("bad password") == 2
+
+    send_sigterm()
+    since = checkpoint()
+    start(["--listen", "127.0.0.1:8090", "--data", "mistyped"])
+    expect since.exit_codes() == [2] and since.was_logged("DATA_THERE")
   })
 }
 
