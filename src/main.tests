@@ -261,6 +261,15 @@ test "with a full disk, an operator can still pin a word" {
   })
 }
 
+test "if the disk takes no writes at all, a new pin is refused and an old one is confirmed" {
+  with_server(() => {
+    expect pin("404") == `{"pinned":"404"}`
+    set_disk_fault(:full)
+    expect field(pin("500"), "error") == "unavailable"
+    expect pin("404") == `{"pinned":"404"}`
+  })
+}
+
 test "with DATA_THERE, the server starts with its data and not without" {
   with_server(() => {
     expect group_of("disk full") == 1

@@ -45,6 +45,9 @@ fn group(report: Report) -> Grouped {
 }
 
 fn pin(_by: Operator, word: pins.Word) -> Pinned {
+  // A request that's sent again saves nothing, so it succeeds even if nothing can be saved.
+  if database.state().pins.has(word) { return Pinned { pinned: word } }
+
   database.change(rules.no_caller(), (state, tx) => {
     tx.allow_when_full()  // A flood of reports mustn't lock the operators out.
     state.pin(word)
