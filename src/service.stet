@@ -1,10 +1,14 @@
 // Carries out one request. A reply only ever tells of what's safely on disk.
 import error
+import server/config
 import server/rules
 import ./operator { Operator, Token }
 import ./pins
 import ./protocol { Pinned, Refusal, Report }
 import ./state { database, Crowded, Grouped, Sighting }
+
+// The store alone would let groups fill so much memory that a large report went unanswered.
+const memory_for_answering = 4 << 20
 
 // Returns none for a datagram that gets no reply.
 pub fn respond(datagram: [u8], token: Token) -> Text? {
@@ -41,6 +45,7 @@ fn group(report: Report) -> Grouped {
 
   // Most reports teach nothing, and needn't wait for the disk or for other changes.
   if database.state().recognize(sighting) is some(known) { return known }
+  if not config.has_memory_for_growth(memory_for_answering) { fail error.other("memory is full") }
   database.change(rules.no_caller(), (state, _) => state.learn(sighting))
 }
 

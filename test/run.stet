@@ -11,15 +11,18 @@ const token = "0123456789abcdef"
 
 data Grouped is Json { group: Int, template: Text, values: List<Text> }
 data Refusal is Json { error: Text }
+data Pinned is Json { pinned: Text }
 
-fn start_server(port: net.Port) -> exec.Child {
+fn start_server(port: net.Port, folder: Str = "data", memory: Setting = "1G") -> exec.Child {
   program = Env.get("PROGRAM") else panic("PROGRAM isn't set")
-  command = exec.any_program(program, ["--listen", "127.0.0.1:{port}"])
-  variable = exec.EnvVar { name: "OPERATOR_TOKEN", value: token }
+  command = exec.any_program(program, ["--listen", "127.0.0.1:{port}", "--data", folder])
   :started(server) = exec.start(command, exec.Start {
     output: :pipe,
     error: :inherit,
-    settings: [variable],
+    settings: [
+      exec.EnvVar { name: "OPERATOR_TOKEN", value: token },
+      exec.EnvVar { name: "STET_MEMORY", value: memory },
+    ],
   }) else panic("the server didn't start")
 
   if Exec.stream(server, :output)?.next() is none { panic("the server didn't listen") }
@@ -71,6 +74,41 @@ fn check_crowding(socket: net.Socket) {
   if refusal.error != "crowded" { panic("a full shape wasn't reported") }
 }
 
+fn pin(socket: net.Socket, word: Str) {
+  reply = ask(socket, json.object().put("op", "pin").put("token", token).put("word", word).finish())
+  if json.decode<Pinned>(reply).pinned != word { panic("another word was pinned") }
+}
+
+// Reports a message from one place after another, until there's no room for another group.
+fn fill_memory(socket: net.Socket, message: Str) {
+  for place in 0..100_000 {
+    request = json.object().put("op", "report").put("message", message).put("frames", ["{place}"])
+    refusal = json.decode<Refusal>(ask(socket, request.finish())) catch _ { continue }
+    if refusal.error != "unavailable" { panic("a full memory was reported as {refusal.error}") }
+    return
+  }
+
+  panic("memory never filled")
+}
+
+// A message with the most pieces takes the most memory to answer.
+fn check_full_memory(socket: net.Socket, port: net.Port) {
+  largest = "x " + "1 ".repeat(4_095)
+  first = start_server(port, "small", "64M")
+  number = group_of(socket, largest)
+  fill_memory(socket, largest)
+  fill_memory(socket, "disk full")
+  if group_of(socket, largest) != number { panic("a number changed when memory filled") }
+  pin(socket, "404")
+  _ = exec.stop(first, :kill, 10s)
+
+  second = start_server(port, "small", "64M")
+  fill_memory(socket, "bad password")
+  if group_of(socket, largest) != number { panic("a full server forgot a number") }
+  pin(socket, "500")
+  _ = exec.stop(second, :kill, 10s)
+}
+
 fn main() {
   port = settings.port("PORT") else panic("PORT isn't set")
   :ok(socket) = Udp.connect("127.0.0.1", port) else panic("there's no socket")
@@ -86,4 +124,6 @@ fn main() {
   if group_of(socket, "bad password") != number + 1 { panic("a number was reused or skipped") }
   if group_of(socket, "disk full") != number { panic("a number was forgotten") }
   if exec.stop(second, :term, 10s) is not :exited(0) { panic("the server didn't stop cleanly") }
+
+  check_full_memory(socket, port)
 }
