@@ -10,8 +10,9 @@ with scenarios
 
 const token = "0123456789abcdef"
 
-fn with_server(scenario: fn()) {
-  scenarios.run(main, settings: ["--listen", "127.0.0.1:8090", "OPERATOR_TOKEN={token}"], scenario)
+fn with_server(files: [(Str, [u8])] = [], scenario: fn()) {
+  settings = ["--listen", "127.0.0.1:8090", "OPERATOR_TOKEN={token}"]
+  scenarios.run(main, settings: settings, files: files, scenario)
 }
 
 // Sends one datagram, and returns the reply, which is empty if there wasn't one.
@@ -22,6 +23,10 @@ fn send(request: [u8], client: Str = "client") -> Text {
 
 fn report(message: Str, client: Str = "client") -> Text {
   send(json.object().put("op", "report").put("message", message).finish(), client)
+}
+
+fn report_from(frames: List<Text>, message: Str) -> Text {
+  send(json.object().put("op", "report").put("message", message).put("frames", frames).finish())
 }
 
 fn pin(word: Str, given_token: Str = token) -> Text {
@@ -110,13 +115,11 @@ test "a bad request is refused, and takes no number" {
 
 test "a report may have 100 frames, and no more" {
   with_server(() => {
-    request = json.object().put("op", "report").put("message", "disk full")
-    expect field(send((copy request).put("frames", List.filled(101, "f")).finish()), "error")
-      == "bad_request"
+    expect field(report_from(List.filled(101, "f"), "disk full"), "error") == "bad_request"
 
     // The last frame counts as much as the first.
     numbers = ["f", "g", "f"].map(last => {
-      field(send((copy request).put("frames", List.filled(99, "f") + [last]).finish()), "group")
+      field(report_from(List.filled(99, "f") + [last], "disk full"), "group")
     })
 
     expect numbers == ["1", "2", "1"]
@@ -341,5 +344,65 @@ test "a shutdown answers a request that has begun" {
     )
     expect number == 1
     expect since.exit_codes() == [0]
+  })
+}
+
+// ## Data that an earlier build saved
+//
+// The first release wrote these files, and gave these answers. If a change fails these tests, it
+// would renumber the failures on every server that's running. So don't write the files again: mend
+// the change, or have it convert the saved groups.
+
+const first_release = embed "golden/first-release/"
+
+// Each has a group's number, a message, its frames and its template.
+const first_answers: List<(Int, Text, List<Text>, Text)> = [
+  (1, "", [], ""),
+  (2, "disk full", [], "disk full"),
+  (3, "disk full", [""], "disk full"),
+  (4, "disk full", ["save", "main"], "disk full"),
+  (5, "disk full", ["main", "save"], "disk full"),
+  (6, "disk full", ["savemain"], "disk full"),
+  (7, "disk full", ["Café::保存 (a.rs:7)"], "disk full"),
+  (8, "order 18 got status 502", ["charge"], `order {} got status {}`),
+  (9, "order 19 got status 404", ["charge"], "order 19 got status 404"),
+  (10, "ann lost keys", [], `{} lost keys`),
+  (10, "bo lost keys", [], `{} lost keys`),
+  (11, "bo lost hope", [], `bo lost {}`),
+  (12, "KeyError: 'color'", [], `KeyError: '{}'`),
+  (13, "no “bag” in «car»", [], `no “{}” in «{}»`),
+  (14, `can't open /b or D:\b for c@d.org`, [], `can't open {} or {}:{} for {}`),
+  (
+    15,
+    "read-only java.io.File NOT_FOUND at 8%, -6 +2.5e-9",
+    [],
+    `read-only java.io.File NOT_FOUND at {}, {} {}`,
+  ),
+  (16, "用户45不存在", [], `用户{}不存在`),
+  (17, "サーバーdb2に接続できません。", [], `サーバー{}に接続できません。`),
+  (18, " Zoë’s 💥 \{2\}\t$x\r\n", [], " Zoë’s 💥 \{\{\{\}\}\}\t$x\r\n"),
+  (19, "ax can't follow ay", ["follow"], "ax can't follow ay"),
+  (38, "tx can't follow ty", ["follow"], "tx can't follow ty"),
+  (39, "ann can't follow bo", ["follow"], `{} can't follow {}`),
+]
+
+test "messages keep the numbers and templates that the first release gave them" {
+  with_server(files: first_release, () => {
+    for (number, message, frames, template) in first_answers {
+      answer = json.decode<state.Grouped>(report_from(frames, message))
+      expect (answer.group, answer.template) == (number, template)
+      expect fill(answer.template, answer.values) == message
+    }
+
+    expect group_of("never seen before") == 40
+  })
+}
+
+test "the first release's pins still hold, and its groups still widen" {
+  with_server(files: first_release, () => {
+    expect report_from(["charge"], "order 404 got status 500")
+      == `{"group":40,"template":"order 404 got status 500","values":[]}`
+    expect report_from(["charge"], "order 20 got status 404")
+      == `{"group":9,"template":"order {} got status 404","values":["20"]}`
   })
 }

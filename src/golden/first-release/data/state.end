@@ -1,0 +1,2 @@
+
+4212550679 10259 54 2 1432
