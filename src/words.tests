@@ -1,3 +1,6 @@
+import codec
+import sha256
+
 fn texts(message: Str, kind: Kind) -> List<Text> {
   split(message).filter(each => each.kind == kind).map(each => each.text)
 }
@@ -39,4 +42,96 @@ test "each word of a message is also a word on its own, so it can be pinned" {
       }
     }
   }
+}
+
+// ## Splitting must never change
+//
+// Saved templates are made of pieces, so a message that's split in a new way loses its number.
+
+// One character of each sort that NOTES.md and README.md tell apart.
+table Sample | text: Str | in_word: Bool | joins: Bool | is_data: Bool {
+  letter     | "a"       | true          | false       | false
+  digit      | "5"       | true          | false       | true
+  slash      | "/"       | true          | false       | true
+  underscore | "_"       | true          | false       | false
+  han        | "用"      | true          | false       | false
+  space      | " "       | false         | false       | false
+  quote      | "\""      | false         | false       | false
+  apostrophe | "'"       | false         | true        | false
+  dot        | "."       | false         | true        | false
+  minus      | "-"       | false         | true        | false
+}
+
+fn is_in_word(message: [Sample], at: Int) -> Bool {
+  (before, after) = (message.get(at - 1), message.get(at + 1))
+  is_inside = [before, after].all(side => side is some(it) and it.in_word and it != :han)
+  message[at].in_word
+    or (message[at].joins and is_inside)
+    or (message[at] == :minus and after == :digit)
+}
+
+// A model of `split`, which shares no code with it.
+fn expected_pieces(message: [Sample]) -> List<Piece> {
+  var pieces = List<Piece>(), start = 0
+  for end in 1..=message.size {
+    goes_on = end < message.size
+      and is_in_word(message, end) == is_in_word(message, start)
+      and (message[end] == :han) == (message[start] == :han)
+    if goes_on { continue }
+
+    run = message[start..end]
+    is_quoted = [start - 1, end].all(at => message.get(at) is some(:quote | :apostrophe))
+    kind: Kind = if not is_in_word(message, start) {
+      :gap
+    } else if is_quoted or run.any(sample => sample.is_data) {
+      :value
+    } else {
+      :plain
+    }
+
+    pieces.push(Piece { kind, text: run.map(sample => sample.text).join("") })
+    start = end
+  }
+
+  pieces
+}
+
+fn expect_split_as_modeled(message: [Sample]) {
+  expect split(message.map(sample => sample.text).join("")) == expected_pieces(message)
+}
+
+test "every message of four characters is split as the model says" {
+  for a in Sample.all {
+    for b in Sample.all {
+      for c in Sample.all {
+        for d in Sample.all { expect_split_as_modeled([a, b, c, d]) }
+      }
+    }
+  }
+}
+
+test "a message of any length is split as the model says" (message: List<Sample>) {
+  expect_split_as_modeled(message)
+}
+
+// Returns a hash of how each of these characters is split: alone, inside a word, as either quote,
+// as a sign and as a digit.
+fn fingerprint(first: u32, last: u32) -> Text {
+  var hash = sha256.Sha256.new()
+  for code in first..=last {
+    c = Char.of(code) else continue
+    for found in split("{c} a{c}a {c}a' 'a{c} {c}5 -{c}") { hash.add("{found.kind}:{found.text}|") }
+  }
+
+  codec.hex(hash.digest()[..8])
+}
+
+// These are the first release's. They also change if a new version of Stet has newer Unicode
+// tables, and then only messages with the characters that it changed are renumbered.
+test fingerprint {
+  0, 0x7f            => "3627378910df5b04"
+  0x80, 0xffff       => "07ec45b0a17c011a"
+  0x1_0000, 0x1_ffff => "12a25c3f688be0b9"
+  0x2_0000, 0x3_ffff => "e395ad13e2d4e2fd"
+  0xe_0000, 0xe_0fff => "c9650a3ff2b19c54"
 }
