@@ -5,6 +5,7 @@ import server/scenarios {
   checkpoint, power_loss, send_sigterm, set_disk_fault, start, udp_connect_to, wait, write_bytes,
 }
 import ./client { fill }
+import ./model
 
 with scenarios
 
@@ -65,6 +66,28 @@ test "a client gets its exact message back, however odd" {
         message = "{odd}{count}{odd} failed {odd}"
         answer = json.decode<state.Grouped>(report(message))
         expect fill(answer.template, answer.values) == message
+      }
+    }
+  })
+}
+
+test "the server agrees with a model of README.md's rules, across power failures" (seed: u64) {
+  with_server(() => {
+    var expected = model.Model()
+    for step in model.steps(seed) {
+      match step {
+        :report(sent) => {
+          answer = json.decode<state.Grouped>(report_from(sent.frames(), sent.message()))
+          expect (answer.group, answer.template, answer.values) == expected.answer(sent)
+        }
+        :pin(word) => {
+          expect field(pin(word.text), "pinned") == word.text
+          expected.pin(word)
+        }
+        :restart => {
+          power_loss()
+          start([])
+        }
       }
     }
   })

@@ -1,4 +1,5 @@
 import ./client
+import ./model
 
 // There are few words and gaps, so that generated messages are often alike.
 table Word | text: Str {
@@ -60,6 +61,25 @@ test "pins keep messages apart, even in groups that mixed them before" (
     expect not pinned.any(word => answer.values.has(word.text))
     expect seen.get_or_insert(answer.group, pinned_words(line, pinned))
       == pinned_words(line, pinned)
+  }
+}
+
+test "grouping agrees with a model of README.md's rules" {
+  for seed in 0..2_000 {
+    var state = State {}, expected = model.Model()
+    for step in model.steps(u64(seed)) {
+      match step {
+        :report(report) => {
+          answer = state.learn(Sighting(report.message(), report.frames()))
+          expect (answer.group, answer.template, answer.values) == expected.answer(report)
+        }
+        :pin(word) => {
+          state.pin(word.text)
+          expected.pin(word)
+        }
+        :restart => {}
+      }
+    }
   }
 }
 
