@@ -79,6 +79,12 @@ pub State is saved_state.Stored {
     proved require kept_groups
     kept_pins = tx.keeps_rule("a pinned word stays pinned", after.pins.keeps_all(before.pins))
     proved require kept_pins
+
+    // These are about every message and every number, so they're only proved, and never run.
+    if not tx.skips_proof {
+      proved require after.keeps_numbers(before)
+      proved require after.numbers_rose(before)
+    }
   }
 }
 
@@ -153,6 +159,23 @@ pub fn State.learn(edit self, sighting: Sighting) -> Grouped {
       if (old self).files_under(number, other) { @files_under(number, other) }
     }
   }
+
+  // **No reuse.** The number is that of a group that already accepted the sighting, or else no
+  // group did, and it's higher than every other.
+  claim if succeeds and not (old self).is_open_to(result.group, sighting) {
+    every used: Int {
+      if (old self).has_group(used) {
+        used < result.group and not (old self).is_open_to(used, sighting)
+      }
+    }
+  }
+
+  // A sighting that some group accepts is never refused, and one that's refused changes nothing.
+  claim every number: Int {
+    if (old self).is_open_to(number, sighting) { succeeds }
+  }
+
+  claim if fails { identical(self, old self) }
 
   (number, group) = @oldest_accepting(sighting) else return @start_group(sighting)
   template = group.template.widened(sighting.pieces)

@@ -1,7 +1,9 @@
 // What's proved about groups, and the terms that it's stated in. None of this runs.
 part of state
 
-spec fn State.is_open_to(self, number: Int, sighting: Sighting) -> Bool {
+pub spec fn State.has_group(self, number: Int) -> Bool { @groups.row(number) is not none }
+
+pub spec fn State.is_open_to(self, number: Int, sighting: Sighting) -> Bool {
   @groups.row(number) is some(group)
     and group.shape == sighting.shape
     and group.frames == sighting.frames
@@ -21,6 +23,30 @@ pub spec fn State.files_under(self, number: Int, sighting: Sighting) -> Bool {
 pub spec fn State.has_in_blank(self, number: Int, sighting: Sighting, word: Str) -> Bool {
   @groups.row(number) is some(group) and any at, piece in sighting.pieces {
     piece.text == word and group.template.slots.get(at) is some(:blank(_))
+  }
+}
+
+// Whether every sighting still has its number, unless a word in one of its blanks is now pinned.
+spec fn State.keeps_numbers(self, earlier: State) -> Bool {
+  every number: Int {
+    every sighting: Sighting {
+      if earlier.files_under(number, sighting) and not @files_under(number, sighting) {
+        any piece in sighting.pieces {
+          @pins.has(piece.text) and earlier.has_in_blank(number, sighting, piece.text)
+        }
+      }
+    }
+  }
+}
+
+// Whether each new group's number is higher than all the earlier ones.
+spec fn State.numbers_rose(self, earlier: State) -> Bool {
+  every number: Int {
+    every used: Int {
+      if @has_group(number) and not earlier.has_group(number) and earlier.has_group(used) {
+        used < number
+      }
+    }
   }
 }
 
