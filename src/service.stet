@@ -2,10 +2,11 @@
 import error
 import server/config
 import server/rules
+import server/saved_state
 import ./operator { Operator, Token }
 import ./pins
 import ./protocol { Pinned, Refusal, Report }
-import ./state { database, Crowded, Grouped, Sighting }
+import ./state { database, Crowded, Grouped, Sighting, State }
 
 // The store alone would let groups fill so much memory that a large report went unanswered.
 const memory_for_answering = 4 << 20
@@ -40,6 +41,27 @@ pub fn respond(datagram: [u8], token: Token) -> Text? {
 fn group(report: Report) -> Grouped {
   // **Exactness.** Filling the template with the values gives back the message.
   claim if succeeds { result.message() == report.message.bytes }
+
+  // **Pins, frames and numbers.** The answer is borne out by the State that was on disk, or else by
+  // the one that `learn` left, in a change that was then saved.
+  claim if succeeds {
+    asked = Sighting(report.message, report.frames)
+    (any saved_state.Database<State>.state(_) returned saved { saved.backs(result, asked) })
+      or ((any State.learn(learned, _) returned _ { learned.backs(result, asked) })
+        and (any saved_state.Database<State>.change<Grouped>(_, _, _) returned saved {
+          saved == result
+        }))
+  }
+
+  // **Lasting numbers.** A report that has a number on disk gets it, even if nothing can be saved.
+  claim saved_state.Database.state called
+  claim every saved_state.Database<State>.state(_) returned saved {
+    every number: Int {
+      if saved.files_under(number, Sighting(report.message, report.frames)) {
+        succeeds and result.group == number
+      }
+    }
+  }
 
   sighting = Sighting(report.message, report.frames)
 

@@ -97,6 +97,7 @@ pub spec fn Grouped.message(self) -> [u8]? { notation.filled(@template.bytes, @v
 fn Grouped.new(number: Int, template: Template, pieces: [Piece]) -> Grouped {
   proved require template.covers(pieces)
   claim result.message() == words.joined(pieces)
+  claim result.values == template.words_in_blanks(pieces, pieces.size)
   claim every pins: Pins {
     if template.holds(pieces, pins) { pins.has_none_of(result.values) }
   }
@@ -125,9 +126,7 @@ fn State.oldest_accepting(self, sighting: Sighting) -> (Int, Group)? {
 
 // Returns what `learn` would, or none if there's something to learn.
 pub fn State.recognize(self, sighting: Sighting) -> Grouped? {
-  claim if succeeds and result is some(known) { known.message() == words.joined(sighting.pieces) }
-  claim if succeeds and result is some(known) { @files_under(known.group, sighting) }
-  claim if succeeds and result is some(known) { @pins.has_none_of(known.values) }
+  claim if succeeds and result is some(known) { @backs(known, sighting) }
   claim every number: Int {
     if @files_under(number, sighting) { succeeds and result?.group == number }
   }
@@ -143,11 +142,8 @@ pub fn State.recognize(self, sighting: Sighting) -> Grouped? {
 
 // Puts the sighting in a group, widening that group's template or starting a new one as needed.
 pub fn State.learn(edit self, sighting: Sighting) -> Grouped {
-  claim if succeeds { result.message() == words.joined(sighting.pieces) }
-  claim if succeeds { @files_under(result.group, sighting) }
-
-  // **Pins.** No pinned word is ever in a blank.
-  claim if succeeds { @pins.has_none_of(result.values) }
+  claim if succeeds { @backs(result, sighting) }
+  claim identical(@pins, old @pins)
 
   // **Lasting numbers.** A sighting that has a number gets it again, and no other loses its own.
   claim every number: Int {

@@ -20,6 +20,16 @@ pub spec fn State.files_under(self, number: Int, sighting: Sighting) -> Bool {
     }
 }
 
+// Whether this State bears out the answer. It fills to the message and has the sighting's number,
+// its values are the words in that group's blanks, and none of them is pinned.
+pub spec fn State.backs(self, answer: Grouped, sighting: Sighting) -> Bool {
+  answer.message() == words.joined(sighting.pieces)
+    and @files_under(answer.group, sighting)
+    and @groups.row(answer.group) is some(group)
+    and answer.values == group.template.words_in_blanks(sighting.pieces, sighting.pieces.size)
+    and @pins.has_none_of(answer.values)
+}
+
 pub spec fn State.has_in_blank(self, number: Int, sighting: Sighting, word: Str) -> Bool {
   @groups.row(number) is some(group) and any at, piece in sighting.pieces {
     piece.text == word and group.template.slots.get(at) is some(:blank(_))

@@ -155,6 +155,7 @@ pub fn Template.among(others: [Template], pieces: [Piece], pins: Pins) -> Templa
 pub fn Template.write(self, pieces: [Piece]) -> Written {
   proved require @covers(pieces)
   claim result.message() == words.joined(pieces)
+  claim result.values == @words_in_blanks(pieces, pieces.size)
   claim every pins: Pins {
     if @holds(pieces, pins) { pins.has_none_of(result.values) }
   }
@@ -162,6 +163,7 @@ pub fn Template.write(self, pieces: [Piece]) -> Written {
   var written = Written {}
   for at, slot in @slots {
     invariant written.message() == words.joined(pieces[..at])
+    invariant written.values == @words_in_blanks(pieces, at)
 
     match slot {
       :fixed(own) => written.add_text(own.text)

@@ -8,6 +8,13 @@ pub spec fn Template.covers(self, pieces: [Piece]) -> Bool {
   }
 }
 
+// Those of the message's first `end` pieces that stand in blanks.
+pub spec fn Template.words_in_blanks(self, pieces: [Piece], end: Int) -> [Text] {
+  if end <= 0 or end > pieces.size or end > @slots.size { return [] }
+  before = @words_in_blanks(pieces, end - 1)
+  if @slots[end - 1] is :blank(_) { before + [pieces[end - 1].text] } else { before }
+}
+
 // How many of the message's first `end` pieces fit in this way.
 spec fn Template.tally(self, pieces: [Piece], fit: Fit, end: Int) -> Int {
   claim result >= 0
