@@ -8,7 +8,12 @@ import system
 import server/saved_state
 import ./datagrams
 import ./operator
+import ./pins
+import ./service
 import ./state { database }
+
+// `respond` is proved to check the token, and there's no other way to pin a word.
+claim never uses pins.Pins.add except [service.respond]
 
 data Options is cli.Cli {
   listen: net.Address,  // where applications send their messages

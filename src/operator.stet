@@ -20,6 +20,10 @@ pub fn read_token() -> Token {
   Token { hash: sha256.sha256(secret.expose()) }
 }
 
+pub spec fn Token.matches(self, given: Str) -> Bool { @hash == sha256.sha256_of(given.bytes) }
+
 pub fn Token.verify(self, given: Str) -> Operator? {
+  claim (result is not none) == @matches(given)
+
   if sha256.constant_time_eq(@hash, sha256.sha256(given)) { Operator {} } else { none }
 }

@@ -13,6 +13,34 @@ const memory_for_answering = 4 << 20
 
 // Returns none for a datagram that gets no reply.
 pub fn respond(datagram: [u8], token: Token) -> Text? {
+  // **Operators.** A word is only pinned if the request asks for that, and has the token.
+  claim before pins.Pins.add(_, word) {
+    any protocol.parse(source) returned request {
+      source == datagram
+        and request is :pin(asked)
+        and asked.word == word
+        and token.matches(asked.token)
+    }
+  }
+
+  // A reply only tells of a group or a pin that `group` or `pin` returned for this request.
+  claim before protocol.reply<Grouped>(_, body) {
+    any protocol.parse(source) returned request {
+      source == datagram and request is :report(asked) and group(asked) returned body
+    }
+  }
+
+  claim before protocol.reply<Pinned>(_, body) { pin returned body }
+
+  // Whatever they return is the reply.
+  claim after group returned answer {
+    any protocol.reply<Grouped>(_, body) returned text { body == answer and result == text }
+  }
+
+  claim after pin returned answer {
+    any protocol.reply<Pinned>(_, body) returned text { body == answer and result == text }
+  }
+
   id = (try protocol.envelope(datagram)).valid_id()
   {
     match protocol.parse(datagram) {
@@ -72,6 +100,14 @@ fn group(report: Report) -> Grouped {
 }
 
 fn pin(_by: Operator, word: pins.Word) -> Pinned {
+  // A word is only confirmed if it was pinned on disk, or in a change that was then saved.
+  claim if succeeds { result.pinned == word }
+  claim if succeeds {
+    (any saved_state.Database<State>.state(_) returned saved { saved.pins.has(word) })
+      or ((any State.pin(changed, _) returned _ { changed.pins.has(word) })
+        and saved_state.Database.change returned _)
+  }
+
   // A request that's sent again saves nothing, so it succeeds even if nothing can be saved.
   if database.state().pins.has(word) { return Pinned { pinned: word } }
 
