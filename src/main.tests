@@ -2,7 +2,8 @@
 import json
 import tasks
 import server/scenarios {
-  checkpoint, power_loss, send_sigterm, set_disk_fault, start, udp_connect_to, wait, write_bytes,
+  checkpoint, count_writes_containing, power_loss, send_sigterm, set_disk_fault, start,
+  udp_connect_to, wait, write_bytes,
 }
 import ./client { fill }
 import ./model
@@ -216,6 +217,45 @@ test "only an operator can pin" {
     }
 
     expect group_of("status 404") == 1 and group_of("status 500") == 1
+  })
+}
+
+// Returns the replies that someone gets who doesn't have the token.
+fn outsider_replies() -> List<Text> {
+  guesses = ["", "0", "0123456789abcdeF", "1123456789abcdef", "0123456789ABCDEF", "{token} "]
+  guesses.map(guess => pin("404", guess)) + [
+    report("status 404"),
+    report("status 500"),
+    send(`{"op":"pin","word":"404"}`),
+    send(`{"op":"token"}`),
+  ]
+}
+
+test "an outsider gets the same replies whatever the token is" {
+  with_server(() => {
+    replies = outsider_replies()
+    expect replies.count(reply => field(reply, "error") == "forbidden") == 6
+
+    start([
+      "OPERATOR_TOKEN=another-token-of-another-size", "--listen", "127.0.0.1:8090", "--data",
+      "other",
+    ])
+    expect outsider_replies() == replies
+  })
+}
+
+test "the token is never logged or saved, even if its request fails" {
+  with_server(() => {
+    since = checkpoint()
+    expect field(pin("declined"), "pinned") == "declined"
+    expect field(pin("two words"), "error") == "bad_request"
+    expect field(pin("denied", "{token}-mistyped"), "error") == "forbidden"
+    set_disk_fault(:full)
+    expect field(pin("denied"), "error") == "unavailable"
+
+    expect since.was_logged("can't save a change") and count_writes_containing("declined") > 0
+    expect since.places_reached(token) == [] and count_writes_containing(token) == 0
+    expect not since.output().contains(token)
   })
 }
 

@@ -23,6 +23,16 @@ pub fn respond(datagram: [u8], token: Token) -> Text? {
     }
   }
 
+  // The reply to a wrong guess depends on the datagram alone, so it says nothing more of the token.
+  claim every protocol.parse(_) returned request {
+    if request is :pin(asked) and not token.matches(asked.token) {
+      result == protocol.reply(protocol.envelope(datagram)?.valid_id(), Refusal {
+        error: :forbidden,
+        detail: "wrong token",
+      })
+    }
+  }
+
   // A reply only tells of a group or a pin that `group` or `pin` returned for this request.
   claim before protocol.reply<Grouped>(_, body) {
     any protocol.parse(source) returned request {
