@@ -141,10 +141,11 @@ test "a shape with very large frames has room for fewer groups" {
   expect state.learn(Sighting("extra", frames)) fails Crowded {}
 }
 
-// Returns whether the rules allow this edit of a State that has one group.
+// Returns whether the rules allow this edit of a State that has one group and one pin.
 fn is_allowed(make_edit: fn(edit State)) -> Bool {
   var before = State {}
   _ = before.number_for("disk 1 is full")
+  before.pin("denied")
 
   var after = copy before, tx = saved_state.fake_tx("", Moment.epoch())
   make_edit(edit after)
@@ -157,8 +158,17 @@ test "a group may widen, but can't be removed or given to another failure" {
   expect not is_allowed(state => state.groups.remove(1))
   expect not is_allowed(state => { _ = state.groups.update(1, group => group.frames.push("f")) })
   expect not is_allowed(state => {
+    _ = state.groups.update(1, group => { group.shape = [0; 32] })
+  })
+
+  expect not is_allowed(state => {
     _ = state.groups.update(1, group => {
       group.template = Template(words.split("disk 1 is slow"))
     })
   })
+}
+
+test "a pin may be added, but can't be removed" {
+  expect is_allowed(state => state.pin("404"))
+  expect not is_allowed(state => { state.pins = Pins() })
 }

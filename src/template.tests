@@ -61,3 +61,36 @@ test "a pinned word doesn't vary, whether it comes first, second or after its bl
   expect shared(["got status 500", "got status 502", "got status 404"], ["404"]) is none
   expect shared(["got 404 for /a", "got 404 for /b"], ["404"]) == `got 404 for {}`
 }
+
+test "a pin matches a whole word in the same case, even in quotes" {
+  expect shared(["it was Timeout", "it was db.timeout", "it was timeouts"], ["timeout"])
+    == `it was {}`
+  expect shared(["it was slow", "it was db.timeout"], ["db.timeout"]) is none
+  expect shared(["it was 'slow'", "it was 'timeout'"], ["timeout"]) is none
+}
+
+// The rule on saved groups is stated with `grew_from`, so it's only as strict as this is.
+test "a slot only grows from a word to a blank, or from a blank for values to one for names" {
+  gap = Slot.fixed(Piece { kind: :gap, text: " " })
+  plain = Slot.fixed(Piece { kind: :plain, text: "a" })
+  other = Slot.fixed(Piece { kind: :plain, text: "b" })
+  value = Slot.fixed(Piece { kind: :value, text: "1" })
+  (for_values, for_names) = (Slot.blank(:value), Slot.blank(:name))
+  steps = [
+    (plain, for_names),
+    (other, for_names),
+    (value, for_values),
+    (value, for_names),
+    (for_values, for_names),
+  ]
+
+  slots = [gap, plain, other, value, for_values, for_names, Slot.blank(:open)]
+  for earlier in slots {
+    for later in slots {
+      expect Template { slots: [gap, later] }.grew_from(Template { slots: [gap, earlier] })
+        == (later == earlier or steps.has((earlier, later)))
+    }
+  }
+
+  expect not Template { slots: [plain] }.grew_from(Template { slots: [plain, gap] })
+}

@@ -62,8 +62,10 @@ fn check_largest_replies(socket: net.Socket) {
   _ = group_of(socket, "\u{1}".repeat(8_192))
   for gap in ["\u{1}", `{`] {
     _ = group_of(socket, "x{gap}" + "1{gap}".repeat(4_095))
-    reply = json.decode<Grouped>(report(socket, "x{gap}" + "2{gap}".repeat(4_095)))
-    if reply.values.join("") != "2".repeat(4_095) { panic("a large reply lost values") }
+    for value in ["2", `\`] {
+      reply = json.decode<Grouped>(report(socket, "x{gap}" + "{value}{gap}".repeat(4_095)))
+      if reply.values.join("") != value.repeat(4_095) { panic("a large reply lost values") }
+    }
   }
 }
 
