@@ -5,4 +5,6 @@ limits src/main.stet
   may listen on $--listen
   may read $BACKUP_SENT
   may edit $--data, data
-  nobody may use saved_state.Tx.skip_proof
+
+  // The proofs take it that a change which succeeds has kept the rules, and has been saved.
+  nobody may use saved_state.Tx.skip_proof, saved_state.Tx.rollback, saved_state.Tx.dry_run

@@ -106,7 +106,12 @@ fn group(report: Report) -> Grouped {
   // Most reports teach nothing, and needn't wait for the disk or for other changes.
   if database.state().recognize(sighting) is some(known) { return known }
   if not config.has_memory_for_growth(memory_for_answering) { fail error.other("memory is full") }
-  database.change(rules.no_caller(), (state, _) => state.learn(sighting))
+  database.change(rules.no_caller(), (state, _) => {
+    // It's the State that gets saved that bears the answer out, and not a copy.
+    claim if succeeds { state.backs(result, sighting) }
+
+    state.learn(sighting)
+  })
 }
 
 fn pin(_by: Operator, word: pins.Word) -> Pinned {
@@ -122,6 +127,8 @@ fn pin(_by: Operator, word: pins.Word) -> Pinned {
   if database.state().pins.has(word) { return Pinned { pinned: word } }
 
   database.change(rules.no_caller(), (state, tx) => {
+    claim state.pins.has(word)
+
     tx.allow_when_full()  // A flood of reports mustn't lock the operators out.
     state.pin(word)
   })
