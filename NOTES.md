@@ -10,16 +10,17 @@
 ## Rules that must always hold
 1. Filling the template that I get back with the values that I get back gives my message exactly.
 2. A pinned word never becomes a blank, and messages with different pinned words never share a group.
-3. A group number is never given to another failure, even after a restart or a power cut.
+3. A group number is never given to another failure, even after a restart, a power cut or an upgrade.
 4. The same message with the same frames always gets the same number, unless a word in one of its blanks has been pinned since. So it's safe to send a request again.
 5. Different failures stay apart: messages with different frames never share a group, and no template wears away until it matches everything.
-6. Only an operator can pin a word.
+6. Only an operator can pin a word, and the token is never shown, logged or saved.
 
 ## Other rules
 - `_`, `/`, `\`, `@` and `%` are part of a word. So are `.`, `-`, `+` and an apostrophe inside one, and a sign before a digit.
 - A run of Chinese or Japanese letters is one word, apart from any digits or Latin letters beside it.
 - A blank holds exactly one word, so `Mary Ann` in place of `Mary` leads to another group.
 - Groups are numbered from 1, and never merge or expire. A group's template can change between replies, so identify it by its number.
-- Pinning a word again succeeds, and changes nothing.
-- While the disk or memory is full, a message that needs no new group and no widening is still answered.
+- Pinning a word again succeeds, and changes nothing, even if nothing can be saved.
+- While the disk or memory is full, a message that needs no new group and no widening is still answered. Memory counts as full 4 MB short of 70% of its limit, to leave room for that.
+- An operator can still pin a word then, until a small reserve is used up, unless the disk takes no writes at all.
 - A shutdown answers the requests that have begun, for up to 5 seconds.

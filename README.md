@@ -7,7 +7,7 @@ A UDP server that gives each error message a lasting group number. It learns whi
     stet build
     OPERATOR_TOKEN=change-this-long-token tmp/main --listen 127.0.0.1:9000 --data data
 
-The token needs at least 16 bytes. Keep the port on a private network: nothing is encrypted, anyone may report, and a reply can be several times the size of its request. The numbers live in the data folder, so deleting it or restoring an older copy lets them be given out again. Set `DATA_THERE=1` after the first run, and the server won't start without its data.
+The token needs at least 16 bytes. Keep the port on a private network: nothing is encrypted, anyone may report, and a reply can be several times the size of its request. The numbers live in the data folder, so deleting it or restoring an older copy lets them be given out again. Set `DATA_THERE=1` after the first run, and the server won't start without its data. If you limit its memory, allow at least 32 MB.
 
 ## The protocol
 
@@ -34,7 +34,7 @@ A refusal is `{"error":…,"detail":…}`. A datagram that isn't a JSON object w
 |-|-|
 | `bad_request` | A field is missing, unknown, invalid or too large. |
 | `forbidden` | The token is wrong. |
-| `crowded` | The message needs a new group, but 2,000 groups, or about 4 MB of them, already have its frames and punctuation. |
+| `crowded` | The message needs a new group, but 2,000 groups already have its frames and punctuation. For a large message it takes fewer: as many of its size as fit in 4 MB. |
 | `unavailable` | The server couldn't confirm a save, as when its disk or memory is full. Try again later. |
 
 ## How messages are grouped
@@ -49,15 +49,36 @@ A message joins the oldest group that has the same frames, spaces and punctuatio
 
 ## What's proved
 
-- Filling the returned template with the returned values gives the message, byte for byte.
-- No returned value is a pinned word.
-- Messages that have the same number have the same frames, and the same pinned words in the same places.
-- A message gets the same number again, whatever is learned in between, until a word in one of its blanks is pinned.
-- A new group's number is higher than every other. No change removes a group or a pin, and a group only changes by gaining or widening blanks. Those rules on changes are also checked before each save.
-- A template that has a blank still has a plain word.
+Of every answer to a report, from the parsed request to the reply that's handed to the JSON writer:
+- Filling the template with the values gives the message, byte for byte.
+- The answer agrees with what was on disk, or with a change that was saved first. Its values are the words in its group's blanks, and none of them is pinned.
+- Messages that have the same number have the same frames, and the same pinned words in the same places. A pin counts from when it's saved.
+- A message that has a number gets it again, even if nothing can be saved.
+- A message only starts a group if no other accepts it.
+- If there's a blank, some plain word of the message isn't in one.
 
-The proofs take the word of the library's store. The rest is only tested: that numbers and pins survive restarts, crashes and power cuts; requests that race; reading and writing JSON; the token check; the limits; where words begin and end; and whether the grouping is what a person would choose.
+Of every change to the saved data, including any that's added later:
+- A message keeps its number until a word in one of its blanks is pinned.
+- A new group's number is higher than every earlier one.
+- No group or pin is removed, and a group only changes by gaining or widening blanks. This is also checked before each save.
+
+Of pinning:
+- A word is only pinned by a request that names it, and whose token has the SHA-256 hash that the server holds.
+- A pin is only confirmed once it's saved.
+- The reply to a wrong token is the same whatever the right one is.
+
+### Where the proofs stop
+
+They take the word of the library's store, that a change which succeeds is on disk and is read back. They say nothing of a request that panics or runs out of memory, which gets no reply. They're about one build, and take its splitting into words and its comparison of two words as given.
+
+So these are only tested:
+- **That numbers outlast an upgrade.** A data folder from the first release has to give the answers that it gave then. Splitting is held to a model, and to fingerprints of how that release treated each character.
+- **That the grouping is as described above,** against a model that shares no code with it. Lookalikes only have examples.
+- That numbers and pins survive restarts, crashes and power cuts, and requests that race.
+- That a valid new message or pin is accepted, and what happens when the disk or memory is full.
+- Datagrams, JSON and the `id`. The limits on sizes are checked on each request, and tested from both sides.
+- Reading the token, and that it isn't in the log, the data or other replies. Nothing tests how long a guess takes.
 
 ## The code
 
-In src/, `words` splits a message, `template` compares and widens, and `notation` writes a template out. `state` holds the groups and the `pins`. `datagrams` receives requests, `protocol` parses them and `service` carries them out, with `operator` to check the token. The two `_laws` files hold proofs.
+In src/, `words` splits a message, `template` compares and widens, and `notation` writes a template out. `state` holds the groups and the `pins`. `datagrams` receives requests, `protocol` parses them and `service` carries them out, with `operator` to check the token. The two `_laws` files hold proofs, and golden/ has the first release's data folder.
