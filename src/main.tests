@@ -18,9 +18,9 @@ fn with_server(files: [(Str, [u8])] = [], scenario: fn()) {
 }
 
 // Sends one datagram, and returns the reply, which is empty if there wasn't one.
-fn send(request: [u8], client: Str = "client") -> Text {
+fn send(request: [u8], client: Str = "client", patience: Duration = 10s) -> Text {
   udp_connect_to(client, 8090)
-  write_bytes(client, request, 10s).bytes().utf8_lossy()
+  write_bytes(client, request, patience).bytes().utf8_lossy()
 }
 
 fn report(message: Str, client: Str = "client") -> Text {
@@ -333,6 +333,13 @@ test "if the disk takes no writes at all, a new pin is refused and an old one is
     set_disk_fault(:full)
     expect field(pin("500"), "error") == "unavailable"
     expect pin("404") == `{"pinned":"404"}`
+  })
+}
+
+test "a report is answered even if its save outlasts the request's 5 seconds" {
+  with_server(() => {
+    set_disk_fault(:slow(7s))
+    expect field(send(`{"op":"report","message":"disk full"}`, patience: 60s), "group") == "1"
   })
 }
 
