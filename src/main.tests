@@ -343,6 +343,42 @@ test "a report is answered even if its save outlasts the request's 5 seconds" {
   })
 }
 
+// Returns each kind of request that needs a save, with its answer, once "status 500" is group 1.
+fn each_save() -> (Text, Text) {
+  each<(Text, Text)>(
+    (`{"op":"report","message":"disk is full"}`, `"template":"disk is full","values":[]}`),
+    (`{"op":"report","message":"status 502"}`, `"template":"status {}","values":["502"]}`),
+    (`{"op":"pin","word":"404","token":"` + token + `"}`, `{"pinned":"404"}`),
+  )
+}
+
+test "a request that can't be saved is told to try again, and then succeeds" {
+  with_server(() => {
+    expect group_of("status 500") == 1
+    (request, answer) = each_save()
+    set_disk_fault(each<scenarios.DiskFault>(:full, :error))
+    expect field(send(request), "error") == "unavailable"
+
+    set_disk_fault(:ok)
+    start([])
+    expect send(request).ends_with(answer)
+  })
+}
+
+test "however slow a save is, everyone who waits for it gets the answer" {
+  with_server(() => {
+    expect group_of("status 500") == 1
+    (request, answer) = each_save()
+    set_disk_fault(:slow(each(1s, 5s, 6s, 20s)))
+    replies = tasks.map_index(3, i => {
+      wait(100ms * i)
+      send(request, "client-{i}", 60s)
+    })
+
+    for reply in replies { expect reply.ends_with(answer) }
+  })
+}
+
 test "with DATA_THERE, the server starts with its data and not without" {
   with_server(() => {
     expect group_of("disk full") == 1
@@ -414,6 +450,24 @@ test "a shutdown answers a request that has begun" {
     )
     expect number == 1
     expect since.exit_codes() == [0]
+  })
+}
+
+test "a shutdown refuses a request that the disk holds up, and ends after 10 seconds" {
+  with_server(() => {
+    since = checkpoint()
+    set_disk_fault(:slow(60s))
+    (reply, took) = tasks.all(
+      () => send(`{"op":"report","message":"disk full"}`, patience: 60s),
+      () => {
+        wait(100ms)
+        began = Clock.monotonic()
+        send_sigterm()
+        Clock.monotonic() - began
+      },
+    )
+    expect field(reply, "error") == "unavailable"
+    expect took < 11s and since.exit_codes() == [0]
   })
 }
 
