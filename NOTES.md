@@ -23,4 +23,4 @@
 - Pinning a word again succeeds, and changes nothing, even if nothing can be saved.
 - While the disk or memory is full, a message that needs no new group and no widening is still answered. Memory counts as full 4 MB short of 70% of its limit, to leave room for that.
 - An operator can still pin a word then, until a small reserve is used up, unless the disk takes no writes at all.
-- A shutdown answers the requests that have begun, for up to 5 seconds.
+- A request waits for its save, however slow the disk is. A shutdown answers the requests that have begun, with `unavailable` if the disk holds one up for 10 seconds.

@@ -6,6 +6,7 @@ import ./protocol { max_datagram_size }
 import ./service
 
 const request_timeout = 5s
+const reply_timeout = 1s
 
 data Datagram { sender: net.Peer, bytes: List<u8> }
 
@@ -18,7 +19,7 @@ pub fn serve(socket: net.Socket, token: Token) {
       tasks.workers<Datagram>(
         limits: tasks.request_limits,
         () => receive(socket),
-        datagram => tasks.uncanceled(request_timeout, () => answer(socket, datagram, token)),
+        datagram => answer(socket, datagram, token),
       )
       if not tasks.is_canceled() { fail SocketFailed {} }
     },
@@ -35,9 +36,11 @@ fn receive(socket: net.Socket) -> tasks.Next<Datagram> {
   }
 }
 
+// The reply has a deadline of its own, since a slow save can outlast the request's.
 fn answer(socket: net.Socket, datagram: Datagram, token: Token) {
-  reply = service.respond(datagram.bytes, token) else return
+  reply =
+    tasks.uncanceled(request_timeout, () => service.respond(datagram.bytes, token)) else return
 
   // A reply that can't be sent is like one that's lost on the way: the client asks again.
-  _ = Udp.reply(socket, datagram.sender, reply)
+  _ = tasks.uncanceled(reply_timeout, () => Udp.reply(socket, datagram.sender, reply))
 }
