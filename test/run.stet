@@ -38,13 +38,13 @@ fn ask(socket: net.Socket, request: Str) -> List<u8> {
 }
 
 // Its id is the longest allowed, and takes the most room that one can in JSON.
-fn report(socket: net.Socket, message: Str) -> List<u8> {
-  id = "\u{1}".repeat(128)
-  ask(socket, json.object().put("op", "report").put("id", id).put("message", message).finish())
+fn report(socket: net.Socket, message: Str, frames: List<Text> = []) -> List<u8> {
+  request = json.object().put("op", "report").put("id", "\u{1}".repeat(128))
+  ask(socket, request.put("message", message).put("frames", frames).finish())
 }
 
-fn group_of(socket: net.Socket, message: Str) -> Int {
-  json.decode<Grouped>(report(socket, message)).group
+fn group_of(socket: net.Socket, message: Str, frames: List<Text> = []) -> Int {
+  json.decode<Grouped>(report(socket, message, frames)).group
 }
 
 fn check_one_fault(socket: net.Socket) {
@@ -69,10 +69,10 @@ fn check_largest_replies(socket: net.Socket) {
   }
 }
 
-fn check_crowding(socket: net.Socket) {
-  for n in 0..29 { _ = group_of(socket, "{n}" + " 1".repeat(4_000)) }
+fn check_crowding(socket: net.Socket, frames: List<Text> = []) {
+  for n in 0..29 { _ = group_of(socket, "{n}" + " 1".repeat(4_000), frames) }
 
-  refusal = json.decode<Refusal>(report(socket, "29" + " 1".repeat(4_000)))
+  refusal = json.decode<Refusal>(report(socket, "29" + " 1".repeat(4_000), frames))
   if refusal.error != "crowded" { panic("a full shape wasn't reported") }
 }
 
@@ -111,6 +111,13 @@ fn check_full_memory(socket: net.Socket, port: net.Port) {
   _ = exec.stop(second, :kill, 10s)
 }
 
+// With frames, a new group is first compared with its lookalikes.
+fn check_least_memory(socket: net.Socket, port: net.Port) {
+  server = start_server(port, "least", "32M")
+  check_crowding(socket, ["main"])
+  _ = exec.stop(server, :kill, 10s)
+}
+
 fn main() {
   port = settings.port("PORT") else panic("PORT isn't set")
   :ok(socket) = Udp.connect("127.0.0.1", port) else panic("there's no socket")
@@ -127,5 +134,6 @@ fn main() {
   if group_of(socket, "disk full") != number { panic("a number was forgotten") }
   if exec.stop(second, :term, 10s) is not :exited(0) { panic("the server didn't stop cleanly") }
 
+  check_least_memory(socket, port)
   check_full_memory(socket, port)
 }
