@@ -118,6 +118,38 @@ fn check_least_memory(socket: net.Socket, port: net.Port) {
   _ = exec.stop(server, :kill, 10s)
 }
 
+// Returns the refusal that ends a run of different failures, which have these frames and this many
+// values. Each starts a group, widens it and is then recognized.
+fn fill_shape(socket: net.Socket, frames: List<Text>, values: Int) -> Text {
+  for n in 0..=2_000 {
+    for value in [" 1", " 2", " 3"] {
+      name = "{n}".bytes.map(digit => "{Char(digit - '0' + 'a')}").join("")
+      reply = report(socket, name + value.repeat(values), frames)
+      refusal = json.decode<Refusal>(reply) catch _ { continue }
+      return refusal.error
+    }
+  }
+
+  panic("a shape never filled")
+}
+
+// However little memory is left, and whatever a shape holds, a report gets a number or a refusal.
+fn check_filling_memory(socket: net.Socket, port: net.Port) {
+  for values in [1_000, 4_000] {
+    for frame_size in [0, 10, 50_000] {
+      server = start_server(port, "filling-{values}-{frame_size}", "32M")
+      for shape in 0..100 {
+        frames: List<Text> = if frame_size == 0 { [] } else { ["f".repeat(frame_size)] }
+        refusal = fill_shape(socket, frames, values + shape)
+        if refusal == "unavailable" { break }
+        if refusal != "crowded" or shape == 99 { panic("filling memory ended with {refusal}") }
+      }
+
+      _ = exec.stop(server, :kill, 10s)
+    }
+  }
+}
+
 fn main() {
   port = settings.port("PORT") else panic("PORT isn't set")
   :ok(socket) = Udp.connect("127.0.0.1", port) else panic("there's no socket")
@@ -134,6 +166,7 @@ fn main() {
   if group_of(socket, "disk full") != number { panic("a number was forgotten") }
   if exec.stop(second, :term, 10s) is not :exited(0) { panic("the server didn't stop cleanly") }
 
+  check_filling_memory(socket, port)
   check_least_memory(socket, port)
   check_full_memory(socket, port)
 }
