@@ -7,7 +7,7 @@ import server/saved_state
 import server/store
 import ./notation
 import ./pins { Pins }
-import ./template { Template, refusal_is_final, widening_keeps_messages }
+import ./template { NamePlaces, Template, refusal_is_final, widening_keeps_messages }
 import ./words { Piece }
 
 // A report is compared with every group of its shape, so these bound the time that one can take.
@@ -225,7 +225,7 @@ fn State.check_room(self, sighting: Sighting) {
 fn State.start_group(edit self, sighting: Sighting) -> Grouped {
   @check_room(sighting)
   number = @next_number()
-  template = Template.among(@templates_from_same_code(sighting), sighting.pieces, @pins)
+  template = Template.among(@differences_from_same_code(sighting), sighting.pieces, @pins)
   @groups.insert(number, Group { shape: sighting.shape, frames: sighting.frames, template })
   Grouped(number, template, sighting.pieces)
 }
@@ -242,7 +242,11 @@ fn State.next_number(self) -> Int {
 
 // Without frames, messages that look alike may come from anywhere, as "failed to open file" and
 // "failed to find user" do.
-fn State.templates_from_same_code(self, sighting: Sighting) -> List<Template> {
+fn State.differences_from_same_code(self, sighting: Sighting) -> List<NamePlaces> {
   if sighting.frames.is_empty() { return [] }
-  @groups.all_with_key(it => it.shape, sighting.shape).values().map(group => group.template)
+
+  // The groups are read one at a time, since a request hasn't the memory to copy them all.
+  @groups
+    .all_with_key(it => it.shape, sighting.shape)
+    .filter_map(row => row.value().template.name_places(sighting.pieces))
 }

@@ -120,17 +120,24 @@ fn Slot.grew_from(self, earlier: Slot) -> Bool {
 
 // ## Learning from lookalikes
 
-// Returns the template to start a group with, for a message that none of the others accepted.
+// For each piece of a message, whether it's a name in which the message differs from a template.
+pub type NamePlaces = List<Bool>
+
+pub fn Template.name_places(self, pieces: [Piece]) -> NamePlaces? {
+  if pieces.size != @slots.size { return none }
+  @fits(pieces).map(fit => fit is :other_name)
+}
+
+// Returns the template to start a group with, given how a message differs from the templates that
+// refused it.
 //
 // "ann can't follow bo" has too many names for one template to accept another pair, so each pair
 // would start a group forever. Once enough of them have, the next starts with those blanks open.
-pub fn Template.among(others: [Template], pieces: [Piece], pins: Pins) -> Template {
+pub fn Template.among(differences: [NamePlaces], pieces: [Piece], pins: Pins) -> Template {
   claim result.holds(pieces, pins)
 
-  var lookalikes = Map<List<Bool>, Int>()
-  for other in others {
-    if other.slots.size != pieces.size { continue }
-    is_name = other.fits(pieces).map(fit => fit is :other_name)
+  var lookalikes = Map<NamePlaces, Int>()
+  for is_name in differences {
     lookalikes.increment(is_name)
     if lookalikes.get(is_name) != lookalikes_needed { continue }
 
