@@ -76,9 +76,28 @@ fn check_crowding(socket: net.Socket, frames: List<Text> = []) {
   if refusal.error != "crowded" { panic("a full shape wasn't reported") }
 }
 
+fn ask_to_pin(socket: net.Socket, word: Str) -> List<u8> {
+  ask(socket, json.object().put("op", "pin").put("token", token).put("word", word).finish())
+}
+
 fn pin(socket: net.Socket, word: Str) {
-  reply = ask(socket, json.object().put("op", "pin").put("token", token).put("word", word).finish())
-  if json.decode<Pinned>(reply).pinned != word { panic("another word was pinned") }
+  if json.decode<Pinned>(ask_to_pin(socket, word)).pinned != word {
+    panic("another word was pinned")
+  }
+}
+
+// Pins one long word after another, until there's no room for another.
+fn fill_with_pins(socket: net.Socket) {
+  for n in 0..100_000 {
+    refusal = json.decode<Refusal>(ask_to_pin(socket, "{n}".pad_end(1_024, 'x'))) catch _ {
+      continue
+    }
+
+    if refusal.error != "unavailable" { panic("a full memory was reported as {refusal.error}") }
+    return
+  }
+
+  panic("pins never filled memory")
 }
 
 // Reports a message from one place after another, until there's no room for another group.
@@ -109,6 +128,24 @@ fn check_full_memory(socket: net.Socket, port: net.Port) {
   if group_of(socket, largest) != number { panic("a full server forgot a number") }
   pin(socket, "500")
   _ = exec.stop(second, :kill, 10s)
+}
+
+// Neither groups nor pins may take the memory that the largest known report needs.
+fn check_room_to_answer(socket: net.Socket, port: net.Port, memory: Setting) {
+  (largest, frames) = ("x " + "2 ".repeat(4_095), List.filled(100, "f".repeat(550)))
+  for run in 0..2 {
+    server = start_server(port, "room-{memory}", memory)
+    if run == 0 { _ = group_of(socket, largest.replace("2", "1"), frames) }
+    if group_of(socket, largest, frames) != 1 { panic("a full server forgot a number") }
+    fill_memory(socket, "a b ".repeat(200))
+    if run == 0 { pin(socket, "404") }
+    fill_with_pins(socket)
+    for _ in 0..5 {
+      if group_of(socket, largest, frames) != 1 { panic("a number changed when memory filled") }
+    }
+
+    _ = exec.stop(server, :kill, 10s)
+  }
 }
 
 // With frames, a new group is first compared with its lookalikes.
@@ -166,6 +203,8 @@ fn main() {
   if group_of(socket, "disk full") != number { panic("a number was forgotten") }
   if exec.stop(second, :term, 10s) is not :exited(0) { panic("the server didn't stop cleanly") }
 
+  check_room_to_answer(socket, port, "32M")
+  check_room_to_answer(socket, port, "16M")
   check_filling_memory(socket, port)
   check_least_memory(socket, port)
   check_full_memory(socket, port)
