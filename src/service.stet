@@ -1,5 +1,6 @@
 // Carries out one request. A reply only ever tells of what's safely on disk.
 import error
+import serving
 import server/config
 import server/rules
 import server/saved_state
@@ -49,6 +50,12 @@ pub fn respond(datagram: [u8], token: Token) -> Text? {
 
   claim after pin returned answer {
     any protocol.reply<Pinned>(_, body) returned text { body == answer and result == text }
+  }
+
+  // **Room to answer.** Nothing is saved unless memory is 6 MB short of 75% of its limit, which is
+  // where the runtime begins to stop large requests. A page has 4 KB.
+  claim before saved_state.Database.change {
+    any serving.lasts_past(percent, pages) returned false { percent <= 75 and pages >= 1_536 }
   }
 
   id = (try protocol.envelope(datagram)).valid_id()
