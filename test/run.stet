@@ -148,6 +148,31 @@ fn check_room_to_answer(socket: net.Socket, port: net.Port, memory: Setting) {
   }
 }
 
+// Reports a message from 5,000 places, faster than the server can answer, so that many are lost.
+fn flood(port: net.Port, message: Str) {
+  :ok(socket) = Udp.connect("127.0.0.1", port) else panic("there's no socket")
+  for place in 0..5_000 {
+    request = json.object().put("op", "report").put("message", message)
+    _ = Udp.write(socket, request.put("frames", ["flood {place}"]).finish())
+    if place % 10 == 0 { _ = tasks.sleep(2ms) }
+  }
+
+  var replies = List<u8>()
+  while tasks.limit_waits(1s, () => Udp.receive(socket, edit replies, 65_507)) is :ok(_, _) {}
+}
+
+// Reports that arrive together mustn't take more memory than they could one after another.
+fn check_flood(socket: net.Socket, port: net.Port, memory: Setting, values: Int) {
+  largest = "x " + "1 ".repeat(4_095)
+  server = start_server(port, "flooded-{memory}-{values}", memory)
+  number = group_of(socket, largest)
+  flood(port, "x " + "1 ".repeat(values))
+  fill_memory(socket, "a b ".repeat(200))
+  if group_of(socket, largest) != number { panic("a number changed in a flood") }
+  pin(socket, "404")
+  _ = exec.stop(server, :kill, 10s)
+}
+
 // With frames, a new group is first compared with its lookalikes.
 fn check_least_memory(socket: net.Socket, port: net.Port) {
   server = start_server(port, "least", "32M")
@@ -203,6 +228,7 @@ fn main() {
   if group_of(socket, "disk full") != number { panic("a number was forgotten") }
   if exec.stop(second, :term, 10s) is not :exited(0) { panic("the server didn't stop cleanly") }
 
+  check_flood(socket, port, "128M", 4_095)
   check_room_to_answer(socket, port, "32M")
   check_room_to_answer(socket, port, "16M")
   check_filling_memory(socket, port)
