@@ -228,6 +228,7 @@ fn main() {
   if group_of(socket, "disk full") != number { panic("a number was forgotten") }
   if exec.stop(second, :term, 10s) is not :exited(0) { panic("the server didn't stop cleanly") }
 
+  for values in [4_095, 1_000, 100] { check_flood(socket, port, "32M", values) }
   check_flood(socket, port, "128M", 4_095)
   check_room_to_answer(socket, port, "32M")
   check_room_to_answer(socket, port, "16M")
