@@ -21,6 +21,6 @@
 - A blank holds exactly one word, so `Mary Ann` in place of `Mary` leads to another group.
 - Groups are numbered from 1, and never merge or expire. A group's template can change between replies, so identify it by its number.
 - Pinning a word again succeeds, and changes nothing, even if nothing can be saved.
-- While the disk or memory is full, a message that needs no new group and no widening is still answered. Memory counts as full 6 MB short of 70% of its limit, to leave room for that.
+- While the disk or memory is full, a message that needs no new group and no widening is still answered. Memory counts as full 6 MB short of 70% of its limit, to leave room for that. Changes that are waiting for the disk count too, so a flood can get `unavailable` sooner.
 - An operator can still pin a word then, until memory is 6 MB short of 75% of its limit or the disk's small reserve is used up, unless the disk takes no writes at all.
 - A request waits for its save, however slow the disk is. A shutdown answers the requests that have begun, with `unavailable` if the disk holds one up for 10 seconds.

@@ -81,4 +81,4 @@ So these are only tested:
 
 ## The code
 
-In src/, `words` splits a message, `template` compares and widens, and `notation` writes a template out. `state` holds the groups and the `pins`. `datagrams` receives requests, `protocol` parses them and `service` carries them out, with `operator` to check the token. The two `_laws` files hold proofs, and golden/ has the first release's data folder.
+In src/, `words` splits a message, `template` compares and widens, and `notation` writes a template out. `state` holds the groups and the `pins`. `datagrams` receives requests, `protocol` parses them and `service` carries them out, with `operator` to check the token and `memory` to keep room for answering. The two `_laws` files hold proofs, and golden/ has the first release's data folder.

@@ -3,20 +3,11 @@ import error
 import serving
 import server/rules
 import server/saved_state
+import ./memory
 import ./operator { Operator, Token }
 import ./pins
 import ./protocol { Pinned, Refusal, Report }
 import ./state { database, Crowded, Grouped, Sighting, State }
-
-// How much of the memory limit may be in use. Groups stop first, so that a flood of reports can't
-// lock the operators out.
-const percent_for_groups = 70
-const percent_for_pins = 75
-
-// The store alone would fill so much memory that a large report went unanswered. That takes up to
-// 2 MB, and under a small limit the program's code takes up to 4 MB more.
-const memory_for_answering = 6 << 20
-const page_size = 4_096
 
 // Returns none for a datagram that gets no reply.
 pub fn respond(datagram: [u8], token: Token) -> Text? {
@@ -118,7 +109,7 @@ fn group(report: Report) -> Grouped {
 
   // Most reports teach nothing, and needn't wait for the disk or for other changes.
   if database.state().recognize(sighting) is some(known) { return known }
-  check_memory(percent_for_groups)
+  _room = memory.room_for(sighting.stored_size(), memory.percent_for_groups)
   database.change(rules.no_caller(), (state, _) => {
     // It's the State that gets saved that bears the answer out, and not a copy.
     claim if succeeds { state.backs(result, sighting) }
@@ -139,7 +130,7 @@ fn pin(_by: Operator, word: pins.Word) -> Pinned {
   // A request that's sent again saves nothing, so it succeeds even if nothing can be saved.
   if database.state().pins.has(word) { return Pinned { pinned: word } }
 
-  check_memory(percent_for_pins)
+  _room = memory.room_for(word.size, memory.percent_for_pins)
   database.change(rules.no_caller(), (state, tx) => {
     claim state.pins.has(word)
 
@@ -148,10 +139,4 @@ fn pin(_by: Operator, word: pins.Word) -> Pinned {
   })
 
   Pinned { pinned: word }
-}
-
-fn check_memory(percent: Int) {
-  if serving.lasts_past(percent, memory_for_answering / page_size) {
-    fail error.other("memory is full")
-  }
 }

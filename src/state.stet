@@ -210,7 +210,7 @@ pub fn State.pin(edit self, word: pins.Word) {
 pub data Crowded {}
 
 // Roughly how many bytes a group takes if it starts from this sighting.
-fn Sighting.stored_size(self) -> Int {
+pub fn Sighting.stored_size(self) -> Size {
   @frames.sum(frame => frame.size + overhead_per_text)
     + @pieces.sum(piece => piece.text.size + overhead_per_text)
 }
