@@ -141,6 +141,13 @@ test "a shape with very large frames has room for fewer groups" {
   expect state.learn(Sighting("extra", frames)) fails Crowded {}
 }
 
+test "a large message isn't crowded out by small groups that take little room" {
+  var state = State {}
+  for n in 1..=500 { _ = state.start_group(Sighting(name(n), [])) }
+
+  expect state.number_for("x".repeat(8_192)) == 501
+}
+
 // Returns whether the rules allow this edit of a State that has one group and one pin.
 fn is_allowed(make_edit: fn(edit State)) -> Bool {
   var before = State {}
