@@ -1,3 +1,4 @@
+import random
 import ./client
 import ./model
 
@@ -146,6 +147,24 @@ test "a large message isn't crowded out by small groups that take little room" {
   for n in 1..=500 { _ = state.start_group(Sighting(name(n), [])) }
 
   expect state.number_for("x".repeat(8_192)) == 501
+}
+
+test "a shape is crowded just when its groups would pass 4 MB, whatever their sizes" {
+  var state = State {}, rng = random.new(each(1, 2)), used = 0, refusals = 0
+  frames = each<List<Text>>([], ["f".repeat(3_000)])
+  for n in 1..=1_500 {
+    word = name(n).pad_end(rng.below(8_193), 'x')
+    size = (frames + [word]).sum(text => text.size + 16)
+    if used + size <= 4_000_000 {
+      _ = state.start_group(Sighting(word, frames))
+      used += size
+    } else {
+      expect state.learn(Sighting(word, frames)) fails Crowded {}
+      refusals += 1
+    }
+  }
+
+  expect refusals > 0
 }
 
 // Returns whether the rules allow this edit of a State that has one group and one pin.
