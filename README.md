@@ -34,7 +34,7 @@ A refusal is `{"error":…,"detail":…}`. A datagram that isn't a JSON object w
 |-|-|
 | `bad_request` | A field is missing, unknown, invalid or too large. |
 | `forbidden` | The token is wrong. |
-| `crowded` | The message needs a new group, but 2,000 groups already have its frames and punctuation. For a large message it takes fewer: as many of its size as fit in 4 MB. |
+| `crowded` | The message needs a new group, but 2,000 groups already have its frames and punctuation, or with it they would take over 4 MB. |
 | `unavailable` | The server couldn't confirm a save, as when its disk or memory is full. Try again later. |
 
 ## How messages are grouped

@@ -48,7 +48,9 @@ data Group { shape: Shape, frames: List<Text>, template: Template }
 data GroupIndexes { shape: store.Index<Shape> }
 
 GroupIndexes is store.Indexes<Int, Group> {
-  fn add_keys(edit self, _number: Int, group: Group) { @shape.add(group.shape) }
+  fn add_keys(edit self, _number: Int, group: Group) {
+    @shape.add_amount(group.shape, group.stored_size())
+  }
 }
 
 fn Group.accepts(self, sighting: Sighting, pins: Pins) -> Bool {
@@ -209,17 +211,24 @@ pub fn State.pin(edit self, word: pins.Word) {
 
 pub data Crowded {}
 
-// Roughly how many bytes a group takes if it starts from this sighting.
-pub fn Sighting.stored_size(self) -> Size {
-  @frames.sum(frame => frame.size + overhead_per_text)
-    + @pieces.sum(piece => piece.text.size + overhead_per_text)
+// Roughly how many bytes a group takes.
+fn Group.stored_size(self) -> Size {
+  size_of_frames(@frames) + @template.slots.sum(
+    slot => overhead_per_text + if slot is :fixed(own) { own.text.size } else { 0 }
+  )
 }
+
+// The most that a group takes if it starts from this sighting.
+pub fn Sighting.stored_size(self) -> Size {
+  size_of_frames(@frames) + @pieces.sum(piece => overhead_per_text + piece.text.size)
+}
+
+fn size_of_frames(frames: [Text]) -> Size { frames.sum(frame => overhead_per_text + frame.size) }
 
 fn State.check_room(self, sighting: Sighting) {
   groups = @groups.count_by(it => it.shape, sighting.shape) + 1
-  if groups > max_groups_per_shape or groups * sighting.stored_size() > max_bytes_per_shape {
-    fail Crowded {}
-  }
+  bytes = @groups.sum_by(it => it.shape, sighting.shape) + sighting.stored_size()
+  if groups > max_groups_per_shape or bytes > max_bytes_per_shape { fail Crowded {} }
 }
 
 fn State.start_group(edit self, sighting: Sighting) -> Grouped {
