@@ -123,7 +123,9 @@ test "a bad request is refused, and takes no number" {
   with_server(() => {
     for request in [
       `{"op":"forget"}`,
+      `{"op":7}`,
       `{"op":"report"}`,
+      `{"op":"report","message":"x","id":"a","id":"b"}`,
       `{"op":"report","message":7}`,
       `{"op":"report","message":"half a character: \ud800"}`,
       `{"op":"report","message":"x","frame":["a"]}`,
