@@ -139,6 +139,24 @@ test "a bad request is refused, and takes no number" {
   })
 }
 
+test "a request is refused if any one of its fields has the wrong type, or is there twice" {
+  with_server(() => {
+    fields = each<List<(Text, Text)>>(
+      [("op", `"report"`), ("id", `"a"`), ("message", `"x"`), ("frames", `["f"]`)],
+      [("op", `"pin"`), ("id", `"a"`), ("token", "\"{token}\""), ("word", `"x"`)],
+    )
+
+    for (spoiled, valid) in fields {
+      twice = "{valid},\"{spoiled}\":{valid}"
+      for bad in ["7", "true", `{}`, "[7]", "[".repeat(200) + "]".repeat(200), twice] {
+        members =
+          fields.map(((name, value)) => "\"{name}\":" + if name == spoiled { bad } else { value })
+        expect field(send(`{` + members.join(",") + "}"), "error") == "bad_request"
+      }
+    }
+  })
+}
+
 test "a report may have 100 frames, and no more" {
   with_server(() => {
     expect field(report_from(List.filled(101, "f"), "disk full"), "error") == "bad_request"
