@@ -33,14 +33,19 @@ data Reply<T> { id: Id?, body: format.Flat<T> }
 Reply<T: Json> is Json
 
 // What can be read even from a request that's refused.
-pub data Envelope { op: Text, id: json.RawJson? }
-Envelope is Json
+pub data Envelope { id: Id? }
+
+// This takes any JSON, and leaves it to `parse` to say what's wrong with a request.
+const any_json = json.Options { allow_duplicates: true, keep_deeper_raw: true, from_request: true }
 
 // Returns none if the datagram isn't meant as a request. No reply has an "op", so two servers can't
 // be tricked into answering each other forever.
-pub fn envelope(datagram: [u8]) -> Envelope? { json.try_decode<Envelope>(try datagram.utf8()) }
-
-pub fn Envelope.valid_id(self) -> Id? { json.try_decode<Id>((try @id).text()) }
+pub fn envelope(datagram: [u8]) -> Envelope? {
+  document = json.parse_with(datagram, any_json) catch _ { return none }
+  if document.root().get("op") is none { return none }
+  id = document.at("id").as_text() else return Envelope { id: none }
+  Envelope { id: Id.of(id) }
+}
 
 // An unknown field is refused, since a misspelled "frames" would put different failures together.
 pub fn parse(datagram: [u8]) -> Request {

@@ -24,7 +24,7 @@ pub fn respond(datagram: [u8], token: Token) -> Text? {
   // The reply to a wrong guess depends on the datagram alone, so it says nothing more of the token.
   claim every protocol.parse(_) returned request {
     if request is :pin(asked) and not token.matches(asked.token) {
-      result == protocol.reply(protocol.envelope(datagram)?.valid_id(), Refusal {
+      result == protocol.reply(protocol.envelope(datagram)?.id, Refusal {
         error: :forbidden,
         detail: "wrong token",
       })
@@ -55,7 +55,7 @@ pub fn respond(datagram: [u8], token: Token) -> Text? {
     any serving.lasts_past(percent, pages) returned false { percent <= 75 and pages >= 1_536 }
   }
 
-  id = (try protocol.envelope(datagram)).valid_id()
+  id = (try protocol.envelope(datagram)).id
   {
     match protocol.parse(datagram) {
       :report(report) => protocol.reply(id, group(report))
