@@ -40,6 +40,11 @@ pub fn respond(datagram: [u8], token: Token) -> Text? {
 
   claim before protocol.reply<Pinned>(_, body) { pin returned body }
 
+  // Every valid report reaches `group`, so nothing else can refuse one that has a number.
+  claim after protocol.parse(_) returned request {
+    if request is :report(asked) { group(asked) called }
+  }
+
   // Whatever they return is the reply.
   claim after group returned answer {
     any protocol.reply<Grouped>(_, body) returned text { body == answer and result == text }
