@@ -3,9 +3,11 @@
 ## Open questions
 - **What does a pin do to a group that already mixes that word with others?** Replies that were sent can't be taken back, so a pin holds from when it's confirmed. Messages that had the word in a blank then move to another group, and the old number stays with the rest.
 - **Can a word be unpinned?** No, since the spec says "never".
-- **Does a pin match another case, or part of a word?** No. `timeout` isn't `Timeout` or `db.timeout`, which can be pinned too.
+- **Does a pin match another case, or part of a word?** No. `timeout` isn't `Timeout` or `db.timeout`, which can be pinned too. Nor does a pin match inside a run of Chinese or Japanese, or straight after a terminal's color code, which makes `timeout` the value `31mtimeout`. So colored `timeout` and `refused` can share a group though both are pinned. Splitting these differently would renumber such messages.
+- **Should one fault always get one number?** It doesn't if no plain word stays, as in `'color'` or a time followed by `ORA-00942`, or if its name is inside a run of Chinese or Japanese, or if it's mostly names and has no frames. Each message then starts a group, and after 2,000 the rest are `crowded` for good. Without frames, so is any other new failure with that punctuation. Grouping by frames alone at that point would answer them, but could mix different failures.
 - **How are stack frames compared?** Exactly, and in order. An application that wants its numbers to outlast a new release should leave line numbers out of its frames.
-- **Who may call?** Anyone who can reach the port may report. Pinning takes the operators' token.
+- **Who may call?** Anyone who can reach the port may report. Pinning takes the operators' token. There's no quota for each sender, and groups never expire, so one sender can fill memory and keep every new failure from getting a number until the limit is raised. It can also keep the server busy, since a report takes up to about 10 ms where 2,000 groups have its frames and punctuation.
+- **May an upgrade renumber messages with newly assigned Unicode characters?** No, by rule 3, so the fingerprints in src/words.tests fail if Stet's tables change. The owner then has to accept that for those characters, or have the old tables kept in this program.
 
 ## Rules that must always hold
 1. Filling the template that I get back with the values that I get back gives my message exactly.

@@ -7,7 +7,7 @@ A UDP server that gives each error message a lasting group number. It learns whi
     stet build
     OPERATOR_TOKEN=change-this-long-token tmp/main --listen 127.0.0.1:9000 --data data
 
-The token needs at least 16 bytes. Keep the port on a private network: nothing is encrypted, anyone may report, and a reply can be several times the size of its request. The numbers live in the data folder, so deleting it or restoring an older copy lets them be given out again. Set `DATA_THERE=1` after the first run, and the server won't start without its data. If you limit its memory, allow at least 32 MB.
+The token needs at least 16 bytes. Keep the port on a private network: nothing is encrypted, anyone may report, and a reply can be several times the size of its request. The numbers live in the data folder, so deleting it, cutting its files short or restoring an older copy lets them be given out again. Set `DATA_THERE=1` after the first run, and the server won't start without its data. If you limit its memory, allow at least 32 MB.
 
 ## The protocol
 
@@ -69,13 +69,13 @@ Of pinning:
 
 ### Where the proofs stop
 
-They take the word of the library's store, that a change which succeeds is on disk and is read back. They say nothing of a request that panics or runs out of memory, which gets no reply. They're about one build, and take its splitting into words and its comparison of two words as given.
+They take the word of the library's store, that a change which succeeds is on disk and is read back. They say nothing of a request that panics or runs out of memory, which gets no reply. They're about one build, and take as given its splitting into words, its comparison of two words, and the hash of frames and punctuation by which it finds groups.
 
 So these are only tested:
 - **That numbers outlast an upgrade.** A data folder from the first release has to give the answers that it gave then. Splitting is held to a model, and to fingerprints of how that release treated each character.
 - **That the grouping is as described above,** against a model that shares no code with it. Lookalikes only have examples.
 - That numbers and pins survive restarts, crashes and power cuts, and requests that race.
-- That a valid new message or pin is accepted, and what happens when the disk or memory is full.
+- That a valid new message or pin is accepted, and what happens when the disk is slow or full, or memory is full. It's proved that memory is checked before each save, but not that the check leaves enough.
 - Datagrams, JSON and the `id`. The limits on sizes are checked on each request, and tested from both sides.
 - Reading the token, and that it isn't in the log, the data or other replies. Nothing tests how long a guess takes.
 
