@@ -7,6 +7,7 @@ import server/scenarios {
 }
 import ./client { fill }
 import ./model
+import ./state { Grouped }
 
 with scenarios
 
@@ -47,6 +48,10 @@ fn group_of(message: Str, client: Str = "client") -> Int? {
   (try field(report(message, client), "group")).to_int()
 }
 
+fn answer_to(message: Str, frames: List<Text> = ["f"]) -> Grouped {
+  json.decode<Grouped>(report_from(frames, message))
+}
+
 test "a template widens as its words vary, and another failure starts a new one" {
   with_server(() => {
     expect report("user ann has 5 tries")
@@ -65,7 +70,7 @@ test "a client gets its exact message back, however odd" {
     for odd in [`{}`, `}{{`, "\"\\", "\0\r\n\t  ", "e\u{301}\u{2028}\u{feff}", "💥用户"] {
       for count in 1..=2 {
         message = "{odd}{count}{odd} failed {odd}"
-        answer = json.decode<state.Grouped>(report(message))
+        answer = json.decode<Grouped>(report(message))
         expect fill(answer.template, answer.values) == message
       }
     }
@@ -78,7 +83,7 @@ test "the server agrees with a model of README.md's rules, across power failures
     for step in model.steps(seed) {
       match step {
         :report(sent) => {
-          answer = json.decode<state.Grouped>(report_from(sent.frames(), sent.message()))
+          answer = json.decode<Grouped>(report_from(sent.frames(), sent.message()))
           expect (answer.group, answer.template, answer.values) == expected.answer(sent)
         }
         :pin(word) => {
@@ -227,6 +232,35 @@ test "a pin takes its word out of a group that had mixed it in, and survives a p
     start([])
     expect group_of("the payment was duplicated") == 2
     expect group_of("the payment was declined") == 1
+  })
+}
+
+test "a pin holds for a word in color" {
+  with_server(() => {
+    for word in ["timeout", "denied"] { expect field(pin(word), "pinned") == word }
+
+    answers = ["timeout", "denied", "slow", "busy"].map(word => {
+      answer_to("call to db failed \u{1b}[31m{word}\u{1b}[0m")
+    })
+
+    expect answers.map(answer => answer.group) == [1, 2, 3, 3]
+    expect answers[3].template == "call to db failed \u{1b}[31m\{\}\u{1b}[0m"
+    expect answers[3].values == ["busy"]
+  })
+}
+
+test "a terminal code is punctuation, unless it's unfinished" {
+  with_server(() => {
+    expect answer_to("connection \u{1b}[31mrefused\u{1b}[0m").group == 1
+    expect answer_to("connection \u{1b}[31mreset\u{1b}[0m").group == 2
+
+    label = "\u{1b}[01;31m\u{1b}[Kerror\u{1b}[m"
+    expect answer_to("{label} 7").group == 3
+    expect answer_to("{label} 8") == Grouped { group: 3, template: label + ` {}`, values: ["8"] }
+
+    expect answer_to("a \u{1b}[31").group == 4
+    expect answer_to("a \u{1b}[32")
+      == Grouped { group: 4, template: "a \u{1b}[\{\}", values: ["32"] }
   })
 }
 
@@ -533,7 +567,7 @@ const first_answers: List<(Int, Text, List<Text>, Text)> = [
 test "messages keep the numbers and templates that the first release gave them" {
   with_server(files: first_release, () => {
     for (number, message, frames, template) in first_answers {
-      answer = json.decode<state.Grouped>(report_from(frames, message))
+      answer = json.decode<Grouped>(report_from(frames, message))
       expect (answer.group, answer.template) == (number, template)
       expect fill(answer.template, answer.values) == message
     }
