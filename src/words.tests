@@ -44,6 +44,25 @@ test "each word of a message is also a word on its own, so it can be pinned" {
   }
 }
 
+test "a terminal code has digits, `;`, `:` and `?`, and ends with one ASCII letter" {
+  for code in 0..0x300 {
+    c = Char.of(u32(code)) else panic("these are all characters")
+    is_letter = c is 'a'..='z' | 'A'..='Z'
+    expect (split("\u{1b}[1{c}").size == 1) == is_letter
+    expect (split("\u{1b}[1{c}m").size == 1) == "0123456789;:?".contains("{c}")
+  }
+}
+
+fn words_of(message: Str) -> List<Piece> { split(message).filter(each => each.kind is not :gap) }
+
+test "a terminal code leaves the same words as a comma would, so pins still match" (
+  parts: List<List<Sample>>,
+) {
+  code = "\u{1b}[" + each("m", "K", "31m", "01;31m", "38:5:196m", "?25l")
+  between = parts.map(part => part.map(sample => sample.text).join(""))
+  expect words_of(between.join(code)) == words_of(between.join(","))
+}
+
 // ## Splitting must never change
 //
 // Saved templates are made of pieces, so a message that's split in a new way loses its number.
@@ -60,6 +79,26 @@ table Sample | text: Str | in_word: Bool | joins: Bool | is_data: Bool {
   apostrophe | "'"       | false         | true        | false
   dot        | "."       | false         | true        | false
   minus      | "-"       | false         | true        | false
+  escape     | "\u{1b}"  | false         | false       | false
+  bracket    | "["       | false         | false       | false
+  semicolon  | ";"       | false         | false       | false
+}
+
+fn is_terminal_code(run: [Sample]) -> Bool {
+  run is [:escape, :bracket, .., :letter]
+    and run[2..run.size - 1].all(sample => sample is :digit | :semicolon)
+}
+
+// Returns the message with each terminal code written as that much ordinary punctuation.
+fn as_punctuation(message: [Sample]) -> List<Sample> {
+  var samples = copy message
+  for start in 0..message.size {
+    for end in start..=message.size {
+      if is_terminal_code(message[start..end]) { samples[start..end].fill(:semicolon) }
+    }
+  }
+
+  samples
 }
 
 fn is_in_word(message: [Sample], at: Int) -> Bool {
@@ -71,7 +110,8 @@ fn is_in_word(message: [Sample], at: Int) -> Bool {
 }
 
 // A model of `split`, which shares no code with it.
-fn expected_pieces(message: [Sample]) -> List<Piece> {
+fn expected_pieces(sent: [Sample]) -> List<Piece> {
+  message = as_punctuation(sent)
   var pieces = List<Piece>(), start = 0
   for end in 1..=message.size {
     goes_on = end < message.size
@@ -89,7 +129,7 @@ fn expected_pieces(message: [Sample]) -> List<Piece> {
       :plain
     }
 
-    pieces.push(Piece { kind, text: run.map(sample => sample.text).join("") })
+    pieces.push(Piece { kind, text: sent[start..end].map(sample => sample.text).join("") })
     start = end
   }
 
@@ -105,6 +145,18 @@ test "every message of four characters is split as the model says" {
     for b in Sample.all {
       for c in Sample.all {
         for d in Sample.all { expect_split_as_modeled([a, b, c, d]) }
+      }
+    }
+  }
+}
+
+test "whatever is around ESC and a bracket is split as the model says" {
+  for before in [Sample.letter, :quote, :minus, :escape] {
+    for a in Sample.all {
+      for b in Sample.all {
+        for c in Sample.all {
+          expect_split_as_modeled([before, :escape, :bracket, a, b, c])
+        }
       }
     }
   }
