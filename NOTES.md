@@ -3,7 +3,7 @@
 ## Open questions
 - **What does a pin do to a group that already mixes that word with others?** Replies that were sent can't be taken back, so a pin holds from when it's confirmed. Messages that had the word in a blank then move to another group, and the old number stays with the rest.
 - **Can a word be unpinned?** No, since the spec says "never".
-- **Does a pin match another case, or part of a word?** No. `timeout` isn't `Timeout` or `db.timeout`, which can be pinned too. Nor does a pin match inside a run of Chinese or Japanese, or straight after a terminal's color code, which makes `timeout` the value `31mtimeout`. So colored `timeout` and `refused` can share a group though both are pinned. Splitting these differently would renumber such messages.
+- **Does a pin match another case, or part of a word?** No. `timeout` isn't `Timeout` or `db.timeout`, which can be pinned too. Nor does a pin match inside a run of Chinese or Japanese.
 - **Should one fault always get one number?** It doesn't if no plain word stays, as in `'color'` or a time followed by `ORA-00942`, or if its name is inside a run of Chinese or Japanese, or if it's mostly names and has no frames. Each message then starts a group, and after 2,000 the rest are `crowded` for good. Without frames, so is any other new failure with that punctuation. Grouping by frames alone at that point would answer them, but could mix different failures.
 - **How are stack frames compared?** Exactly, and in order. An application that wants its numbers to outlast a new release should leave line numbers out of its frames.
 - **Who may call?** Anyone who can reach the port may report. Pinning takes the operators' token. There's no quota for each sender, and groups never expire, so one sender can fill memory and keep every new failure from getting a number until the limit is raised. It can also keep the server busy, since a report takes up to about 10 ms where 2,000 groups have its frames and punctuation.
@@ -11,9 +11,9 @@
 
 ## Rules that must always hold
 1. Filling the template that I get back with the values that I get back gives my message exactly.
-2. A pinned word never becomes a blank, and messages with different pinned words never share a group.
+2. A pinned word never becomes a blank, and messages with different pinned words never share a group, colored or not.
 3. A group number is never given to another failure, even after a restart, a power cut or an upgrade.
-4. The same message with the same frames always gets the same number, unless a word in one of its blanks has been pinned since. So it's safe to send a request again.
+4. The same message with the same frames always gets the same number, unless a word in one of its blanks has been pinned since. So it's safe to send a request again. The only exceptions are the upgrades that README.md lists.
 5. Different failures stay apart: messages with different frames never share a group, and no template wears away until it matches everything.
 6. Only an operator can pin a word, and the token is never shown, logged or saved.
 

@@ -39,13 +39,17 @@ A refusal is `{"error":…,"detail":…}`. A datagram that isn't a JSON object w
 
 ## How messages are grouped
 
-A message is split into words at spaces and punctuation. A word is a *value* if it has a digit, `/`, `\` or `@`, or stands alone in quotes. Any other word is *plain*.
+A message is split into words at spaces and punctuation. A terminal code, such as a color, is punctuation: ESC, `[`, any run of digits, `;`, `:` and `?`, and one ASCII letter. A word is a *value* if it has a digit, `/`, `\` or `@`, or stands alone in quotes. Any other word is *plain*.
 
 A message joins the oldest group that has the same frames, spaces and punctuation, and a template that's close enough. Otherwise it starts a new group.
 - Values may vary freely, as long as one plain word stays.
 - Each plain word that varies takes two that don't. So `unknown user ann` and `unknown user bo` share a group, but `connection refused` and `connection reset` don't.
 - Once 20 groups with a message's frames differ from it in the same places, as with `ann can't follow bo`, its new group takes any words there. This needs at least one frame.
 - A pinned word never varies. Pin the words that tell failures apart, such as `404` or `denied`. A pin holds from its reply on, and can't change replies that were already sent.
+
+## Upgrading
+
+**A message that has a terminal code gets a new number once,** when you upgrade from a build that took the code's end for part of a word. Its old number isn't given out again. If you pinned a word like `31mtimeout` to get around that, pin `timeout`. Every other message keeps its number.
 
 ## What's proved
 

@@ -584,3 +584,23 @@ test "the first release's pins still hold, and its groups still widen" {
       == `{"group":9,"template":"order {} got status 404","values":["20"]}`
   })
 }
+
+// This build pinned `timeout` and `denied`. It gave group 1 to "call to db failed" with either word
+// in red, 2 to "a ESC[31m" and "a ESC[31", 3 to "b ESC[1;31", and 4 to "disk full".
+const before_terminal_codes = embed "golden/before-terminal-codes/"
+
+test "a message with a terminal code gets a new number once, and no other message does" {
+  with_server(files: before_terminal_codes, () => {
+    for _ in 0..2 {
+      expect answer_to("call to db failed \u{1b}[31mtimeout\u{1b}[0m").group == 5
+      expect answer_to("call to db failed \u{1b}[31mdenied\u{1b}[0m").group == 6
+      expect answer_to("a \u{1b}[31m").group == 7
+      expect answer_to("a \u{1b}[31").group == 2
+      expect answer_to("b \u{1b}[1;31").group == 3
+      expect answer_to("disk full").group == 4
+
+      power_loss()
+      start([])
+    }
+  })
+}

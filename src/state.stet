@@ -37,8 +37,10 @@ fn shape_of(frames: [Text], pieces: [Piece]) -> Shape {
     hash.add([0xff])  // No text has this byte.
   }
 
+  // A "w" stands for a word, so one that ends a terminal code is swapped for a byte that no text
+  // has.
   for piece in pieces {
-    hash.add(if piece.kind is :gap { piece.text.bytes } else { "w".bytes })
+    if piece.kind is :gap { hash.add(piece.text.bytes.replace("w", [0xfe])) } else { hash.add("w") }
   }
 
   hash.digest()

@@ -13,6 +13,7 @@ pub data Piece { kind: Kind, text: Text }
 type Class = gap | spaced | unspaced
 
 const quotes = "\"'`‘’“”„«»「」"
+const code_parameters = ascii_set("0123456789;:?")
 
 pub spec fn joined(pieces: [Piece]) -> [u8] {
   last = pieces.last() else return []
@@ -22,23 +23,37 @@ pub spec fn joined(pieces: [Piece]) -> [u8] {
 pub fn split(message: Str) -> List<Piece> {
   claim joined(result) == message.bytes
 
+  masked = with_terminal_codes_masked(message)
   var pieces = List<Piece>(), start = 0
-  for end in boundaries(message) {
+  for end in boundaries(masked) {
     invariant 0 <= start <= message.size and joined(pieces) == message.bytes[..start]
 
-    pieces.push(piece(message, start, end))
+    pieces.push(piece(message, masked, start, end))
     start = end
   }
 
-  if start != message.size { pieces.push(piece(message, start, message.size)) }
+  if start != message.size { pieces.push(piece(message, masked, start, message.size)) }
   pieces
 }
 
 pub fn is_word(text: Str) -> Bool { split(text)[..] is [only] and only.kind is not :gap }
 
-fn piece(message: Str, start: Int, end: Int) -> Piece {
-  text = message[start..end]
-  Piece { kind: kind_of(message[..start], text, message[end..]), text }
+// A terminal code, such as the ESC[31m that turns text red, is punctuation even though it has
+// letters and digits. So this puts a space in place of each of its bytes.
+fn with_terminal_codes_masked(message: Str) -> Text {
+  var masked = copy message.bytes
+  for start, byte in message.bytes {
+    if byte != 0x1b or message.get(start + 1) != '[' { continue }
+    end = message.bytes.skip(start + 2, code_parameters)
+    if message.get(end) is some(last) and last.is_letter() { masked[start..=end].fill(' ') }
+  }
+
+  masked.into_text() else panic("a terminal code is ASCII, so masking it can't break a character")
+}
+
+fn piece(message: Str, masked: Str, start: Int, end: Int) -> Piece {
+  kind = kind_of(masked[..start], masked[start..end], masked[end..])
+  Piece { kind, text: message[start..end] }
 }
 
 fn kind_of(before: Str, text: Str, after: Str) -> Kind {

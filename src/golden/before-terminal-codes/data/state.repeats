@@ -1,0 +1,1 @@
+НїрЌЎ7ЊBг/ЦЇГЫ•±м#*аҐ“ўидЊХw]Џп
