@@ -6,7 +6,7 @@ import server/scenarios {
   udp_connect_to, wait, write_bytes,
 }
 import ./client { fill }
-import ./model
+import ./model { name }
 import ./state { Grouped }
 
 with scenarios
@@ -39,9 +39,9 @@ fn pin(word: Str, given_token: Str = token) -> Text {
   )
 }
 
-fn field(reply: Str, name: Str) -> Text? {
+fn field(reply: Str, key: Str) -> Text? {
   fields = try json.try_decode<Map<Text, json.RawJson>>(reply)
-  copy (try fields.get(name)).text().trim_chars("\"")
+  copy (try fields.get(key)).text().trim_chars("\"")
 }
 
 fn group_of(message: Str, client: Str = "client") -> Int? {
@@ -95,6 +95,22 @@ test "the server agrees with a model of README.md's rules, across power failures
           start([])
         }
       }
+    }
+  })
+}
+
+fn follow_error(n: Int) -> Text { "user {name(2 * n)} can't follow {name(2 * n + 1)}" }
+
+test "the lookalikes of one failure don't put other failures together" {
+  with_server(() => {
+    for n in 1..=20 { expect answer_to(follow_error(n)).group == n }
+    for n in 21..=22 {
+      answer = answer_to(follow_error(n))
+      expect (answer.group, answer.template) == (21, `user {} can't follow {}`)
+    }
+
+    for at, message in ["user table is now locked", "user quota has been exceeded"] {
+      expect answer_to(message) == Grouped { group: 22 + at, template: message, values: [] }
     }
   })
 }
@@ -155,7 +171,7 @@ test "a request is refused if any one of its fields has the wrong type, or is th
       twice = "{valid},\"{spoiled}\":{valid}"
       for bad in ["7", "true", `{}`, "[7]", "[".repeat(200) + "]".repeat(200), twice] {
         members =
-          fields.map(((name, value)) => "\"{name}\":" + if name == spoiled { bad } else { value })
+          fields.map(((key, value)) => "\"{key}\":" + if key == spoiled { bad } else { value })
         expect field(send(`{` + members.join(",") + "}"), "error") == "bad_request"
       }
     }

@@ -10,6 +10,11 @@ pub table Word | text: Str | is_plain: Bool {
   two          | "2"       | false
 }
 
+// Returns a different plain word for each number.
+pub fn name(number: Int) -> Text {
+  "{number}".bytes.map(digit => "{Char(digit - '0' + 'a')}").join("")
+}
+
 pub data Report { words: List<Word>, has_frame: Bool }
 
 pub fn Report.message(self) -> Text { @words.map(word => word.text).join(" ") }

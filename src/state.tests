@@ -1,6 +1,6 @@
 import random
 import ./client
-import ./model
+import ./model { name }
 
 // There are few words and gaps, so that generated messages are often alike.
 table Word | text: Str {
@@ -91,11 +91,6 @@ test "a message that two groups would take stays with the older" {
   expect state.number_for("bo lost power") == 2
   expect state.number_for("bo lost hope") == 2
   expect state.number_for("bo lost keys") == 1
-}
-
-// Returns a different plain word for each number.
-fn name(number: Int) -> Text {
-  "{number}".bytes.map(digit => "{Char(digit - '0' + 'a')}").join("")
 }
 
 fn follow_error(number: Int, frames: List<Text> = ["follow"]) -> Sighting {
