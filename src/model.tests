@@ -1,19 +1,20 @@
 // A slow model of README.md's grouping rules, which shares no code with the server. It has no
-// templates, and remembers every message instead. It leaves out lookalikes, which take 20 groups.
+// templates, and remembers every message instead.
 import random
 
-// There are few words, so that generated messages are often alike.
-pub table Word | text: Str | is_plain: Bool {
-  disk         | "disk"    | true
-  full         | "full"    | true
-  one          | "1"       | false
-  two          | "2"       | false
-}
+pub data Word { text: Text, is_plain: Bool }
 
 // Returns a different plain word for each number.
 pub fn name(number: Int) -> Text {
   "{number}".bytes.map(digit => "{Char(digit - '0' + 'a')}").join("")
 }
+
+fn word_for(number: Int, is_plain: Bool) -> Word {
+  Word { text: if is_plain { name(number) } else { "{number}" }, is_plain }
+}
+
+// There are few of these, so that generated messages are often alike.
+fn common_word(edit rng: random.Rng) -> Word { word_for(rng.below(2), rng.below(2) == 0) }
 
 pub data Report { words: List<Word>, has_frame: Bool }
 
@@ -29,10 +30,10 @@ pub type Step = report(Report) | pin(Word) | restart
 pub fn steps(seed: u64) -> List<Step> {
   var rng = random.new(seed)
   size = 1 + rng.below(6)
-  words = List.filled_by(size, _ => Word.all[rng.below(4)])
+  words = List.filled_by(size, _ => common_word(edit rng))
   var reports: List<Report> = [Report { words, has_frame: false }]
   List.filled_by(20, _ => {
-    word = Word.all[rng.below(4)]
+    word = common_word(edit rng)
     var report = copy reports[rng.below(reports.size)]
     match rng.below(12) {
       0 => return Step.pin(word)
@@ -47,48 +48,124 @@ pub fn steps(seed: u64) -> List<Step> {
   })
 }
 
-pub type Model { groups: List<List<Report>> = [], pinned: List<Word> = [] }
+// One place in a fault's messages. It has its usual word this often, and otherwise a new one.
+data Place { usual: Word, percent: Int }
+
+fn drawn_fault(edit rng: random.Rng, size: Int) -> List<Place> {
+  List.filled_by(size, _ => Place {
+    usual: word_for(rng.below(2), rng.below(4) > 0),
+    percent: [0, 0, 50, 100, 100][rng.below(5)],
+  })
+}
+
+// Three faults of one shape take turns to report, so that many groups look alike. Now and then, an
+// earlier report is sent again, or one of its words is pinned.
+pub fn flood(seed: u64, count: Int, has_frame: Bool) -> List<Step> {
+  var rng = random.new(seed), reports = List<Report>(), current = 0
+  size = 2 + rng.below(3)
+  faults = List.filled_by(3, _ => drawn_fault(edit rng, size))
+  List.filled_by(count, n => {
+    if rng.below(count) < 4 { current = rng.below(3) }
+    if rng.below(10) == 0 and rng.choice(reports) is some(earlier) {
+      is_pin = rng.below(3) == 0
+      return if is_pin { Step.pin(earlier.words[rng.below(size)]) } else { Step.report(earlier) }
+    }
+
+    fault = faults[if rng.below(5) == 0 { rng.below(3) } else { current }]
+    words = fault.map(place => if rng.below(100) < place.percent {
+      place.usual
+    } else {
+      word_for(2 + n, place.usual.is_plain)
+    })
+
+    reports.push(Report { words, has_frame })
+    Step.report(Report { words, has_frame })
+  })
+}
+
+// `open` lists the places that took any word from the start.
+data Group { members: List<Report>, open: List<Int> = [] }
+
+fn Group.has_shape_of(self, report: Report) -> Bool {
+  @members[0].has_frame == report.has_frame and @members[0].words.size == report.words.size
+}
+
+// The word that all its messages have in this place, or none if it's a blank.
+fn Group.word_at(self, at: Int) -> read Word? {
+  word = @members[0].words[at]
+  if @open.has(at) or @members.any(member => member.words[at] != word) { none } else { word }
+}
+
+// The places in which a plain word would vary, if the report joined.
+fn Group.name_places(self, report: Report) -> List<Int> {
+  List.filled_by(report.words.size, at => at).filter(at => {
+    has_plain = report.words[at].is_plain or @members.any(member => member.words[at].is_plain)
+    has_plain and not @open.has(at) and @word_at(at) != report.words[at]
+  })
+}
+
+pub type Model { groups: List<Group> = [], pinned: List<Word> = [] }
 
 pub fn Model.new() -> Model { Model {} }
 pub fn Model.pin(edit self, word: Word) { @pinned.push(word) }
 
-fn varies(reports: [Report], at: Int) -> Bool {
-  reports.any(report => report.words[at] != reports[0].words[at])
-}
+fn Model.may_join(self, group: Group, report: Report) -> Bool {
+  if not group.has_shape_of(report) { return false }
 
-fn Model.may_join(self, members: [Report], report: Report) -> Bool {
-  first = members[0]
-  if first.has_frame != report.has_frame or first.words.size != report.words.size { return false }
-
-  together = members + [report]
-  var blanks = 0, names = 0, steady_words = 0
+  var blanks = 0, steady_words = 0
   for at, word in report.words {
-    if not varies(together, at) {
+    had = group.word_at(at)
+    if had == word {
       steady_words += Int(word.is_plain)
       continue
     }
 
     // A word that was pinned after it had varied doesn't keep the other words out.
-    if @pinned.has(word) or (not varies(members, at) and @pinned.has(first.words[at])) {
-      return false
-    }
-
+    if @pinned.has(word) or (had is some(own) and @pinned.has(own)) { return false }
     blanks += 1
-    names += Int(together.any(member => member.words[at].is_plain))
   }
 
-  steady_words >= 2 * names and (blanks == 0 or steady_words > 0)
+  (blanks == 0 or steady_words > 0) and steady_words >= 2 * group.name_places(report).size
+}
+
+fn have_a_usual_word(groups: [Group], at: Int) -> Bool {
+  var counts = Map<Text, Int>()
+  for group in groups {
+    if group.word_at(at) is some(word) { counts.increment(word.text) }
+  }
+
+  counts.any((_, count) => 2 * count > groups.size)
+}
+
+// Returns the places that a new group for this report starts with open.
+fn Model.places_to_open(self, report: Report) -> List<Int> {
+  if not report.has_frame { return [] }
+  others = @groups.filter(group => group.has_shape_of(report))
+  differences = others.map(group => group.name_places(report))
+  for index, places in differences {
+    if differences[..=index].count(each => each == places) != 20 { continue }
+    alike = others.filter(group => group.name_places(report) == places)
+    if @may_join(Group { members: [report], open: places }, report)
+        and not places.any(at => have_a_usual_word(alike, at)) {
+      return places
+    }
+  }
+
+  []
 }
 
 // Returns the group's number, its template and the values.
 pub fn Model.answer(edit self, report: Report) -> (Int, Text, List<Text>) {
-  index = @groups.find_where(members => @may_join(members, report)) else @groups.size
-  if index == @groups.size { @groups.push([]) }
-  @groups[index].push(report)
+  index = @groups.find_where(group => @may_join(group, report)) else @groups.size
+  if index == @groups.size {
+    @groups.push(Group { members: [], open: @places_to_open(report) })
+  }
+
+  @groups[index].members.push(report)
 
   var template = List<Text>(), values = List<Text>()
   for at, word in report.words {
-    is_blank = varies(@groups[index], at)
+    is_blank = @groups[index].word_at(at) is none
     template.push(if is_blank { `{}` } else { word.text })
     if is_blank { values.push(word.text) }
   }

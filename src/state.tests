@@ -65,22 +65,31 @@ test "pins keep messages apart, even in groups that mixed them before" (
   }
 }
 
-test "grouping agrees with a model of README.md's rules" {
-  for seed in 0..2_000 {
-    var state = State {}, expected = model.Model()
-    for step in model.steps(u64(seed)) {
-      match step {
-        :report(report) => {
-          answer = state.learn(Sighting(report.message(), report.frames()))
-          expect (answer.group, answer.template, answer.values) == expected.answer(report)
-        }
-        :pin(word) => {
-          state.pin(word.text)
-          expected.pin(word)
-        }
-        :restart => {}
+fn expect_grouped_as_modeled(steps: [model.Step]) {
+  var state = State {}, expected = model.Model()
+  for step in steps {
+    match step {
+      :report(report) => {
+        answer = state.learn(Sighting(report.message(), report.frames()))
+        expect (answer.group, answer.template, answer.values) == expected.answer(report)
       }
+      :pin(word) => {
+        state.pin(word.text)
+        expected.pin(word)
+      }
+      :restart => {}
     }
+  }
+}
+
+test "grouping agrees with a model of README.md's rules" {
+  for seed in 0..2_000 { expect_grouped_as_modeled(model.steps(u64(seed))) }
+}
+
+test "floods with frames agree with the model" {
+  set_time_limit(120s)
+  for seed in 0..150 {
+    expect_grouped_as_modeled(model.flood(u64(seed), 100, has_frame: true))
   }
 }
 
