@@ -44,12 +44,12 @@ A message is split into words at spaces and punctuation. A terminal code, such a
 A message joins the oldest group that has the same frames, spaces and punctuation, and a template that's close enough. Otherwise it starts a new group.
 - Values may vary freely, as long as one plain word stays.
 - Each plain word that varies takes two that don't. So `unknown user ann` and `unknown user bo` share a group, but `connection refused` and `connection reset` don't.
-- Once 20 groups with a message's frames differ from it in the same places, as with `ann can't follow bo`, its new group takes any words there. This needs at least one frame.
+- Once 20 groups with a message's frames differ from it in the same places, as with `ann can't follow bo`, its new group takes any words there. It doesn't if more than half of all such groups have the same word in one of those places, since that word is no name. This needs at least one frame.
 - A pinned word never varies. Pin the words that tell failures apart, such as `404` or `denied`. A pin holds from its reply on, and can't change replies that were already sent.
 
 ## Upgrading
 
-**A message that has a terminal code gets a new number once,** when you upgrade from a build that took the code's end for part of a word. Its old number isn't given out again. If you pinned a word like `31mtimeout` to get around that, pin `timeout`. Every other message keeps its number.
+**A message that has a terminal code gets a new number once,** when you upgrade from a build that took the code's end for part of a word. Its old number isn't given out again. If you pinned a word like `31mtimeout` to get around that, pin `timeout`. Every other message keeps its number. So a group that an earlier build opened too widely, such as `user {} {} {} {}`, goes on taking what fits it until you pin the words that tell those failures apart.
 
 ## What's proved
 
@@ -77,7 +77,7 @@ They take the word of the library's store, that a change which succeeds is on di
 
 So these are only tested:
 - **That numbers outlast an upgrade.** A data folder from the first release has to give the answers that it gave then. Splitting is held to a model, and to fingerprints of how that release treated each character.
-- **That the grouping is as described above,** against a model that shares no code with it. Lookalikes only have examples.
+- **That the grouping is as described above,** against a model that shares no code with it.
 - That numbers and pins survive restarts, crashes and power cuts, and requests that race.
 - That a valid new message or pin is accepted, and what happens when the disk is slow or full, or memory is full. It's proved that memory is checked before each save, but not that the check leaves enough.
 - Datagrams, JSON and the `id`. The limits on sizes are checked on each request, and tested from both sides.

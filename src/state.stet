@@ -7,7 +7,7 @@ import server/saved_state
 import server/store
 import ./notation
 import ./pins { Pins }
-import ./template { NamePlaces, Template, refusal_is_final, widening_keeps_messages }
+import ./template { Difference, Slot, Template, refusal_is_final, widening_keeps_messages }
 import ./words { Piece }
 
 // A report is compared with every group of its shape, so these bound the time that one can take.
@@ -236,7 +236,8 @@ fn State.check_room(self, sighting: Sighting) {
 fn State.start_group(edit self, sighting: Sighting) -> Grouped {
   @check_room(sighting)
   number = @next_number()
-  template = Template.among(@differences_from_same_code(sighting), sighting.pieces, @pins)
+  differences = @differences_from_same_code(sighting)
+  template = Template.among(differences, sighting.pieces, @pins, (group, at) => @slot_at(group, at))
   @groups.insert(number, Group { shape: sighting.shape, frames: sighting.frames, template })
   Grouped(number, template, sighting.pieces)
 }
@@ -253,11 +254,16 @@ fn State.next_number(self) -> Int {
 
 // Without frames, messages that look alike may come from anywhere, as "failed to open file" and
 // "failed to find user" do.
-fn State.differences_from_same_code(self, sighting: Sighting) -> List<NamePlaces> {
+fn State.differences_from_same_code(self, sighting: Sighting) -> List<Difference> {
   if sighting.frames.is_empty() { return [] }
 
   // The groups are read one at a time, since a request hasn't the memory to copy them all.
-  @groups
-    .all_with_key(it => it.shape, sighting.shape)
-    .filter_map(row => row.value().template.name_places(sighting.pieces))
+  @groups.all_with_key(it => it.shape, sighting.shape).filter_map(row => {
+    is_name = try row.read(group => group.template.name_places(sighting.pieces))
+    Difference { group: row.key(), is_name }
+  })
+}
+
+fn State.slot_at(self, number: Int, at: Int) -> Slot {
+  @groups.read(number, group => group.template.slots[at]) else panic("no group is ever removed")
 }

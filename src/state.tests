@@ -120,6 +120,29 @@ test "names that outnumber the other words are learned after twenty groups" {
     == Grouped { group: 22, template: "fa can't follow fb", values: [] }
 }
 
+// Starts a group for each verb, and returns the template that the next message like them gets.
+fn template_after(verbs: [Text]) -> Text {
+  var state = State {}
+  for n, verb in verbs {
+    pieces = words.split("user {name(n)} {verb}")
+    state.groups.insert(n, Group {
+      shape: shape_of(["f"], pieces),
+      frames: ["f"],
+      template: Template(pieces),
+    })
+  }
+
+  state.learn(Sighting("user zoe left", ["f"])).template
+}
+
+test "places open unless more than half of all their lookalikes have one word there" {
+  same = List.filled(20, Text("joined"))
+  different = List.filled_by(20, n => name(n))
+  expect template_after(same + different) == `user {} {}`
+  expect template_after(same + different[1..]) == "user zoe left"
+  expect template_after(different[1..] + same) == "user zoe left"
+}
+
 test "lookalikes teach nothing without frames, or without a word in common" {
   var state = State {}
   for n in 1..=30 { expect state.learn(follow_error(n, [])).group == n }

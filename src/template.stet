@@ -123,21 +123,28 @@ fn Slot.grew_from(self, earlier: Slot) -> Bool {
 // For each piece of a message, whether it's a name in which the message differs from a template.
 pub type NamePlaces = List<Bool>
 
+pub data Difference { group: Int, is_name: NamePlaces }
+
 pub fn Template.name_places(self, pieces: [Piece]) -> NamePlaces? {
   if pieces.size != @slots.size { return none }
   @fits(pieces).map(fit => fit is :other_name)
 }
 
-// Returns the template to start a group with, given how a message differs from the templates that
-// refused it.
+// Returns the template to start a group with, given how a message differs from the groups that
+// refused it. `slot_at` reads a group's slot in one place.
 //
 // "ann can't follow bo" has too many names for one template to accept another pair, so each pair
 // would start a group forever. Once enough of them have, the next starts with those blanks open.
-pub fn Template.among(differences: [NamePlaces], pieces: [Piece], pins: Pins) -> Template {
+pub fn Template.among(
+  differences: [Difference],
+  pieces: [Piece],
+  pins: Pins,
+  slot_at: fn(Int, Int) -> Slot,
+) -> Template {
   claim result.holds(pieces, pins)
 
   var lookalikes = Map<NamePlaces, Int>()
-  for is_name in differences {
+  for Difference { is_name, .. } in differences {
     lookalikes.increment(is_name)
     if lookalikes.get(is_name) != lookalikes_needed { continue }
 
@@ -150,10 +157,31 @@ pub fn Template.among(differences: [NamePlaces], pieces: [Piece], pins: Pins) ->
     }
 
     // It's refused if it would blank a pinned word, or have no plain word left.
-    if opened.accepts(pieces, pins) { return opened }
+    if not opened.accepts(pieces, pins) { continue }
+
+    // Where most of the groups agree, their word is no name, and this is another failure.
+    groups =
+      differences.filter_map(other => if other.is_name == is_name { other.group } else { none })
+    is_other_failure = any at in 0..pieces.size {
+      is_name[at] and most_have_one_word(groups, group => slot_at(group, at))
+    }
+
+    if not is_other_failure { return opened }
   }
 
   Template(pieces)
+}
+
+// This is Boyer and Moore's majority vote, since a request hasn't the memory to count every word.
+fn most_have_one_word(groups: [Int], slot_of: fn(Int) -> Slot) -> Bool {
+  var leader = Slot.blank(:name), lead = 0
+  for group in groups {
+    slot = slot_of(group)
+    if lead == 0 { leader = slot }
+    lead += if slot == leader { 1 } else { -1 }
+  }
+
+  leader is :fixed(_) and 2 * groups.count(group => slot_of(group) == leader) > groups.size
 }
 
 // ## What a client is sent
