@@ -115,6 +115,26 @@ test "the lookalikes of one failure don't put other failures together" {
   })
 }
 
+test "codes from the same frames mix after 20 groups, until they're pinned" {
+  with_server(() => {
+    for minute in 0..20 {
+      expect answer_to("08:{minute.zero_pad(2)} ORA-00942").group == minute + 1
+    }
+
+    expect answer_to("08:20 ORA-00942")
+      == Grouped { group: 21, template: `{}:{} {}`, values: ["08", "20", "ORA-00942"] }
+
+    power_loss()
+    start([])
+    expect answer_to("09:30 ORA-01017").group == 21
+
+    expect field(pin("ORA-01017"), "pinned") == "ORA-01017"
+    expect answer_to("09:30 ORA-01017")
+      == Grouped { group: 22, template: `{}:{} ORA-01017`, values: ["09", "30"] }
+    expect answer_to("09:31 disk") == Grouped { group: 23, template: "09:31 disk", values: [] }
+  })
+}
+
 test "clients that report at once agree on one number for each failure" {
   with_server(() => {
     messages = ["disk 1 is full", "bad password", "disk 2 is full"]
@@ -617,6 +637,21 @@ test "a message with a terminal code gets a new number once, and no other messag
 
       power_loss()
       start([])
+    }
+  })
+}
+
+// This build was sent the 54 messages below, in order.
+const before_catch_alls = embed "golden/before-catch-alls/"
+
+test "groups that today's rules wouldn't start keep their messages, and count toward the 20" {
+  with_server(files: before_catch_alls, () => {
+    for _ in 0..2 {
+      for n in 1..=30 { expect answer_to("'k{n}'").group == n }
+      for n in 1..=22 { expect answer_to(follow_error(n)).group == 30 + min(n, 21) }
+      expect answer_to("user table is now locked").group == 52
+      expect answer_to("user quota has been exceeded").group == 52
+      expect answer_to("'k31'") == Grouped { group: 53, template: `'{}'`, values: ["k31"] }
     }
   })
 }

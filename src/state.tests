@@ -151,6 +151,30 @@ test "lookalikes teach nothing without frames, or without a word in common" {
   }
 }
 
+test "a fault with no plain word takes 21 numbers, and one more for each pin" {
+  var state = State {}
+  for n in 1..=3_000 {
+    answer = state.learn(Sighting("'k{n}'", ["f"]))
+    expect (answer.group, answer.template) == if n <= 20 { (n, "'k{n}'") } else { (21, `'{}'`) }
+  }
+
+  expect state.learn(Sighting("'k5'", ["f"])).group == 5
+
+  state.pin("k30")
+  expect state.learn(Sighting("'k30'", ["f"]))
+    == Grouped { group: 22, template: "'k30'", values: [] }
+  expect state.learn(Sighting("'k31'", ["f"])).group == 21
+}
+
+test "without frames, messages with no plain word leave half of their shape to other failures" {
+  var state = State {}
+  for n in 1..=1_000 { expect state.number_for("{n}") == n }
+
+  expect state.number_for("1001") fails Crowded {}
+  expect state.number_for("Killed") == 1_001
+  expect state.number_for("7") == 7
+}
+
 test "a terminal code's letter doesn't give it the shape of a word" {
   for letter in u8('A')..=u8('z') {
     if not letter.is_letter() { continue }

@@ -1,0 +1,1 @@
+חהZֽׁüÛz·ע(y¡־av²Jֹ	¹‏ֵ״ף®כ4÷
