@@ -20,6 +20,9 @@ pub data Report { words: List<Word>, has_frame: Bool }
 
 pub fn Report.message(self) -> Text { @words.map(word => word.text).join(" ") }
 
+fn Report.places(self) -> List<Int> { List.filled_by(@words.size, at => at) }
+fn Report.has_plain_word(self) -> Bool { @words.any(word => word.is_plain) }
+
 pub fn Report.frames(self) -> List<Text> {
   if @has_frame { ["save"] } else { [] }
 }
@@ -52,8 +55,9 @@ pub fn steps(seed: u64) -> List<Step> {
 data Place { usual: Word, percent: Int }
 
 fn drawn_fault(edit rng: random.Rng, size: Int) -> List<Place> {
+  has_plain_words = rng.below(4) > 0
   List.filled_by(size, _ => Place {
-    usual: word_for(rng.below(2), rng.below(4) > 0),
+    usual: word_for(rng.below(2), has_plain_words and rng.below(4) > 0),
     percent: [0, 0, 50, 100, 100][rng.below(5)],
   })
 }
@@ -83,8 +87,8 @@ pub fn flood(seed: u64, count: Int, has_frame: Bool) -> List<Step> {
   })
 }
 
-// `open` lists the places that took any word from the start.
-data Group { members: List<Report>, open: List<Int> = [] }
+// `open` lists the places that were blanks from the start.
+data Group { members: List<Report>, open: List<Int> = [], is_catch_all: Bool = false }
 
 fn Group.has_shape_of(self, report: Report) -> Bool {
   @members[0].has_frame == report.has_frame and @members[0].words.size == report.words.size
@@ -98,9 +102,10 @@ fn Group.word_at(self, at: Int) -> read Word? {
 
 // The places in which a plain word would vary, if the report joined.
 fn Group.name_places(self, report: Report) -> List<Int> {
-  List.filled_by(report.words.size, at => at).filter(at => {
+  report.places().filter(at => {
     has_plain = report.words[at].is_plain or @members.any(member => member.words[at].is_plain)
-    has_plain and not @open.has(at) and @word_at(at) != report.words[at]
+    takes_names = @open.has(at) and not @is_catch_all
+    has_plain and not takes_names and @word_at(at) != report.words[at]
   })
 }
 
@@ -125,6 +130,7 @@ fn Model.may_join(self, group: Group, report: Report) -> Bool {
     blanks += 1
   }
 
+  if group.is_catch_all { return not report.has_plain_word() }
   (blanks == 0 or steady_words > 0) and steady_words >= 2 * group.name_places(report).size
 }
 
@@ -154,11 +160,24 @@ fn Model.places_to_open(self, report: Report) -> List<Int> {
   []
 }
 
+fn Model.new_group(self, report: Report) -> Group {
+  like_it = @groups.count(group => {
+    group.has_shape_of(report) and not group.members.any(member => member.has_plain_word())
+  })
+
+  if report.has_frame and not report.has_plain_word() and like_it >= 20 {
+    open = report.places().filter(at => not @pinned.has(report.words[at]))
+    return Group { members: [], open, is_catch_all: true }
+  }
+
+  Group { members: [], open: @places_to_open(report) }
+}
+
 // Returns the group's number, its template and the values.
 pub fn Model.answer(edit self, report: Report) -> (Int, Text, List<Text>) {
   index = @groups.find_where(group => @may_join(group, report)) else @groups.size
   if index == @groups.size {
-    @groups.push(Group { members: [], open: @places_to_open(report) })
+    @groups.push(@new_group(report))
   }
 
   @groups[index].members.push(report)

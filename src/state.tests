@@ -175,6 +175,30 @@ test "without frames, messages with no plain word leave half of their shape to o
   expect state.number_for("7") == 7
 }
 
+test "a frameless message with no plain word is crowded just when 1,000 such groups have its shape" {
+  var state = State {}, rng = random.new(1), values = Set<Text>(), refusals = 0
+  for n in 0..1_300 {
+    if rng.below(10) == 0 {
+      expect state.number_for(name(n)) succeeds
+      continue
+    }
+
+    value = "{if rng.below(10) == 0 { rng.below(n + 1) } else { n }}"
+    if values.size < 1_000 or values.has(value) {
+      expect state.number_for(value) succeeds
+      values.add(value)
+    } else {
+      expect state.recognize(Sighting(value, [])) fails Crowded {}
+      expect state.number_for(value) fails Crowded {}
+      refusals += 1
+    }
+  }
+
+  expect refusals > 0
+  expect state.number_for("1 2") succeeds
+  expect state.learn(Sighting("1", ["f"])) succeeds
+}
+
 test "a terminal code's letter doesn't give it the shape of a word" {
   for letter in u8('A')..=u8('z') {
     if not letter.is_letter() { continue }
