@@ -14,7 +14,7 @@
 2. A pinned word never becomes a blank, and messages with different pinned words never share a group, colored or not.
 3. A group number is never given to another failure, even after a restart, a power cut or an upgrade.
 4. The same message with the same frames always gets the same number, unless a word in one of its blanks has been pinned since. So it's safe to send a request again. The only exceptions are the upgrades that README.md lists.
-5. Different failures stay apart: messages with different frames never share a group, and no template wears away until it matches everything.
+5. Different failures stay apart: messages with different frames never share a group, and a template keeps a plain word or has no blank. The one exception is a catch-all, which has frames and never takes a plain word.
 6. Only an operator can pin a word, and the token is never shown, logged or saved.
 
 ## Other rules

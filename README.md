@@ -34,7 +34,7 @@ A refusal is `{"error":…,"detail":…}`. A datagram that isn't a JSON object w
 |-|-|
 | `bad_request` | A field is missing, unknown, invalid or too large. |
 | `forbidden` | The token is wrong. |
-| `crowded` | The message needs a new group, but 2,000 groups already have its frames and punctuation, or with it they would take over 4 MB. |
+| `crowded` | The message needs a new group, but 2,000 groups already have its frames and punctuation, or with it they would take over 4 MB. For a message with no frames and no plain word, 1,000 such groups are enough. |
 | `unavailable` | The server couldn't confirm a save, as when its disk or memory is full. Try again later. |
 
 ## How messages are grouped
@@ -45,6 +45,7 @@ A message joins the oldest group that has the same frames, spaces and punctuatio
 - Values may vary freely, as long as one plain word stays.
 - Each plain word that varies takes two that don't. So `unknown user ann` and `unknown user bo` share a group, but `connection refused` and `connection reset` don't.
 - Once 20 groups with a message's frames differ from it in the same places, as with `ann can't follow bo`, its new group takes any words there. It doesn't if more than half of all such groups have the same word in one of those places, since that word is no name. This needs at least one frame.
+- A message with no plain word, such as `'color'` or `08:03 ORA-00942`, starts its own group. Once 20 groups with its frames and punctuation have no plain word, it starts a *catch-all*, with a blank for each word that isn't pinned. That takes any unpinned values and never a plain word, so different codes mix there until you pin them. Without frames there's no catch-all, and such a message is `crowded` once there are 1,000 of those groups.
 - A pinned word never varies. Pin the words that tell failures apart, such as `404` or `denied`. A pin holds from its reply on, and can't change replies that were already sent.
 
 ## Upgrading
@@ -59,7 +60,7 @@ Of every answer to a report, from the parsed request to the reply that's handed 
 - Messages that have the same number have the same frames, and the same pinned words in the same places. A pin counts from when it's saved.
 - A message that has a number gets it again, even if nothing can be saved.
 - A message only starts a group if no other accepts it.
-- If there's a blank, some plain word of the message isn't in one.
+- If there's a blank that isn't a catch-all's, some plain word of the message isn't in one.
 
 Of every change to the saved data, including any that's added later:
 - A message keeps its number until a word in one of its blanks is pinned.

@@ -176,9 +176,7 @@ fn Model.new_group(self, report: Report) -> Group {
 // Returns the group's number, its template and the values.
 pub fn Model.answer(edit self, report: Report) -> (Int, Text, List<Text>) {
   index = @groups.find_where(group => @may_join(group, report)) else @groups.size
-  if index == @groups.size {
-    @groups.push(@new_group(report))
-  }
+  if index == @groups.size { @groups.push(@new_group(report)) }
 
   @groups[index].members.push(report)
 

@@ -16,6 +16,11 @@ const max_groups_per_shape = 2_000
 const max_bytes_per_shape = 4_000_000
 const overhead_per_text = 16
 
+// Messages with no plain word can't be told to be alike, so each starts a group. With frames, this
+// many such groups lead to a catch-all. Without, they're stopped while the shape still has room.
+const groups_before_catch_all = 20
+const max_groups_without_plain_word = 1_000
+
 // One error, as an application reported it.
 pub data Sighting { shape: Shape, frames: List<Text>, pieces: List<Piece> }
 
@@ -29,6 +34,8 @@ pub fn Sighting.new(message: Str, frames: List<Text>) -> Sighting {
   pieces = words.split(message)
   Sighting { shape: shape_of(frames, pieces), frames, pieces }
 }
+
+fn Sighting.has_plain_word(self) -> Bool { @pieces.any(piece => piece.kind is :plain) }
 
 fn shape_of(frames: [Text], pieces: [Piece]) -> Shape {
   var hash = sha256.Sha256.new()
@@ -231,15 +238,41 @@ fn State.check_room(self, sighting: Sighting) {
   groups = @groups.count_by(it => it.shape, sighting.shape) + 1
   bytes = @groups.sum_by(it => it.shape, sighting.shape) + sighting.stored_size()
   if groups > max_groups_per_shape or bytes > max_bytes_per_shape { fail Crowded {} }
+  if sighting.frames.is_empty()
+      and @peers_without_plain_word(sighting) >= max_groups_without_plain_word {
+    fail Crowded {}
+  }
+}
+
+// Counts the groups of the sighting's shape that, like it, have no plain word. It's 0 if it has
+// one.
+fn State.peers_without_plain_word(self, sighting: Sighting) -> Int {
+  if sighting.has_plain_word() { return 0 }
+
+  var count = 0
+  for row in @groups.all_with_key(it => it.shape, sighting.shape) {
+    if not row.read(group => group.template.has_plain_word()) { count += 1 }
+  }
+
+  count
 }
 
 fn State.start_group(edit self, sighting: Sighting) -> Grouped {
   @check_room(sighting)
   number = @next_number()
-  differences = @differences_from_same_code(sighting)
-  template = Template.among(differences, sighting.pieces, @pins, (group, at) => @slot_at(group, at))
+  template = @first_template(sighting)
   @groups.insert(number, Group { shape: sighting.shape, frames: sighting.frames, template })
   Grouped(number, template, sighting.pieces)
+}
+
+fn State.first_template(self, sighting: Sighting) -> Template {
+  if not sighting.frames.is_empty()
+      and @peers_without_plain_word(sighting) >= groups_before_catch_all {
+    return Template.catch_all(sighting.pieces, @pins)
+  }
+
+  differences = @differences_from_same_code(sighting)
+  Template.among(differences, sighting.pieces, @pins, (group, at) => @slot_at(group, at))
 }
 
 fn State.next_number(self) -> Int {

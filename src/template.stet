@@ -17,9 +17,10 @@ const lookalikes_needed = 20
 pub type Slot = fixed(Piece) | blank(Blank)
 
 pub type Blank =
-  | value  // It has only ever held values.
-  | name   // It has held a plain word, which is only presumed to be a name.
-  | open   // It's known to hold names, since many other templates differ here.
+  | value      // It has only ever held values.
+  | name       // It has held a plain word, which is only presumed to be a name.
+  | open       // It's known to hold names, since many other templates differ here.
+  | catch_all  // It takes any value, with no plain word to match, and never takes a plain word.
 
 pub data Template is Bytes { slots: List<Slot> }
 
@@ -29,9 +30,27 @@ pub fn Template.new(pieces: [Piece]) -> Template {
   Template { slots: pieces.map(piece => Slot.fixed(piece)) }
 }
 
+// Returns a template with a blank for each value that isn't pinned.
+pub fn Template.catch_all(pieces: [Piece], pins: Pins) -> Template {
+  claim result.holds(pieces, pins)
+
+  Template {
+    slots: pieces.map(piece => if piece.kind is :value and not pins.has(piece.text) {
+      Slot.blank(:catch_all)
+    } else {
+      Slot.fixed(piece)
+    }),
+  }
+}
+
+pub fn Template.has_plain_word(self) -> Bool {
+  @slots.any(slot => slot is :fixed(own) and own.kind is :plain)
+}
+
 // ## Comparing and widening
 
-// How a piece of a message compares with the slot in its place.
+// How a piece of a message compares with the slot in its place. To a catch-all blank, all values
+// are the same.
 type Fit = same_word | same_gap_or_value | other_value | other_name | clash
 
 fn Slot.fit(self, piece: Piece) -> Fit {
@@ -41,6 +60,7 @@ fn Slot.fit(self, piece: Piece) -> Fit {
     :blank(:value) => difference(:value, piece.kind)
     :blank(:name) => difference(:plain, piece.kind)
     :blank(:open) => if piece.kind is :gap { :clash } else { :other_value }
+    :blank(:catch_all) => if piece.kind is :value { :same_gap_or_value } else { :clash }
   }
 }
 
@@ -127,7 +147,9 @@ pub data Difference { group: Int, is_name: NamePlaces }
 
 pub fn Template.name_places(self, pieces: [Piece]) -> NamePlaces? {
   if pieces.size != @slots.size { return none }
-  @fits(pieces).map(fit => fit is :other_name)
+  fits = @fits(pieces)
+  if fits.has(:clash) { return none }
+  fits.map(fit => fit is :other_name)
 }
 
 // Returns the template to start a group with, given how a message differs from the groups that

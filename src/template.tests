@@ -40,6 +40,18 @@ test "a message with no plain word only matches itself" {
   expect shared(["", ""]) == ""
 }
 
+test "a catch-all takes any value that isn't pinned, and nothing else" {
+  var pins = Pins()
+  pins.add("404")
+  template = Template.catch_all(words.split("'a' 404"), pins)
+  expect template.accepts(words.split("'b' 404"), pins)
+  expect not template.accepts(
+    words.split(each("'404' 404", "'a' 500", "'a' gone", " a  404")),
+    pins,
+  )
+  expect not Template.catch_all(words.split("1 2"), pins).accepts(words.split("1 gone"), pins)
+}
+
 test "the gaps and the number of words have to match" {
   expect shared(["the disk is full.", "the disk is full!"]) is none
   expect shared(["the disk is full", "the disk is full again"]) is none
@@ -84,7 +96,16 @@ test "a slot only grows from a word to a blank, or from a blank for values to on
     (for_values, for_names),
   ]
 
-  slots = [gap, plain, other, value, for_values, for_names, Slot.blank(:open)]
+  slots = [
+    gap,
+    plain,
+    other,
+    value,
+    for_values,
+    for_names,
+    Slot.blank(:open),
+    Slot.blank(:catch_all),
+  ]
   for earlier in slots {
     for later in slots {
       expect Template { slots: [gap, later] }.grew_from(Template { slots: [gap, earlier] })

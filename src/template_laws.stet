@@ -107,6 +107,6 @@ pub proof fn refusal_is_final(
 
 pub proof fn a_plain_word_remains(template: Template, pieces: [Piece], pins: Pins) {
   require template.holds(pieces, pins)
-  require any slot in template.slots { slot is :blank(_) }
+  require any slot in template.slots { slot is :blank(:value | :name | :open) }
   claim any slot in template.slots { slot is :fixed(piece) and piece.kind is :plain }
 }

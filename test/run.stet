@@ -69,10 +69,15 @@ fn check_largest_replies(socket: net.Socket) {
   }
 }
 
-fn check_crowding(socket: net.Socket, frames: List<Text> = []) {
-  for n in 0..29 { _ = group_of(socket, "{n}" + " 1".repeat(4_000), frames) }
+// Returns a different plain word for each number.
+fn name(number: Int) -> Text {
+  "{number}".bytes.map(digit => "{Char(digit - '0' + 'a')}").join("")
+}
 
-  refusal = json.decode<Refusal>(report(socket, "29" + " 1".repeat(4_000), frames))
+fn check_crowding(socket: net.Socket, frames: List<Text> = []) {
+  for n in 0..29 { _ = group_of(socket, name(n) + " 1".repeat(4_000), frames) }
+
+  refusal = json.decode<Refusal>(report(socket, name(29) + " 1".repeat(4_000), frames))
   if refusal.error != "crowded" { panic("a full shape wasn't reported") }
 }
 
@@ -185,8 +190,7 @@ fn check_least_memory(socket: net.Socket, port: net.Port) {
 fn fill_shape(socket: net.Socket, frames: List<Text>, values: Int) -> Text {
   for n in 0..=2_000 {
     for value in [" 1", " 2", " 3"] {
-      name = "{n}".bytes.map(digit => "{Char(digit - '0' + 'a')}").join("")
-      reply = report(socket, name + value.repeat(values), frames)
+      reply = report(socket, name(n) + value.repeat(values), frames)
       refusal = json.decode<Refusal>(reply) catch _ { continue }
       return refusal.error
     }
