@@ -143,6 +143,17 @@ test "places open unless more than half of all their lookalikes have one word th
   expect template_after(different[1..] + same) == "user zoe left"
 }
 
+test "without frames, names are learned after 200 groups, and other failures still get a number" {
+  var state = State {}
+  for n in 1..=3_000 {
+    answer = state.learn(Sighting("NoSuchUser: {name(n)}", []))
+    expect answer.group == min(n, 201)
+    expect (answer.template == `NoSuchUser: {}`) == (n > 200)
+  }
+
+  expect state.number_for("TimeoutError: pool") == 202
+}
+
 test "lookalikes teach nothing without frames, or without a word in common" {
   var state = State {}
   for n in 1..=30 { expect state.learn(follow_error(n, [])).group == n }
