@@ -145,11 +145,11 @@ fn have_a_usual_word(groups: [Group], at: Int) -> Bool {
 
 // Returns the places that a new group for this report starts with open.
 fn Model.places_to_open(self, report: Report) -> List<Int> {
-  if not report.has_frame { return [] }
+  needed = if report.has_frame { 20 } else { 200 }
   others = @groups.filter(group => group.has_shape_of(report))
   differences = others.map(group => group.name_places(report))
   for index, places in differences {
-    if differences[..=index].count(each => each == places) != 20 { continue }
+    if differences[..=index].count(each => each == places) != needed { continue }
     alike = others.filter(group => group.name_places(report) == places)
     if @may_join(Group { members: [report], open: places }, report)
         and not places.any(at => have_a_usual_word(alike, at)) {

@@ -93,6 +93,13 @@ test "floods with frames agree with the model" {
   }
 }
 
+test "floods without frames agree with the model" {
+  set_time_limit(120s)
+  for seed in 0..20 {
+    expect_grouped_as_modeled(model.flood(u64(seed), 600, has_frame: false))
+  }
+}
+
 test "a message that two groups would take stays with the older" {
   var state = State {}
   expect state.number_for("ann lost keys") == 1
