@@ -44,7 +44,7 @@ A message is split into words at spaces and punctuation. A terminal code, such a
 A message joins the oldest group that has the same frames, spaces and punctuation, and a template that's close enough. Otherwise it starts a new group.
 - Values may vary freely, as long as one plain word stays.
 - Each plain word that varies takes two that don't. So `unknown user ann` and `unknown user bo` share a group, but `connection refused` and `connection reset` don't.
-- Once 20 groups with a message's frames differ from it in the same places, as with `ann can't follow bo`, its new group takes any words there. It doesn't if more than half of all such groups have the same word in one of those places, since that word is no name. This needs at least one frame.
+- Once 20 groups with a message's frames differ from it in the same places, as with `ann can't follow bo`, its new group takes any words there. It doesn't if more than half of all such groups have the same word in one of those places, since that word is no name. A plain word has to stay, and without frames it takes 200 groups.
 - A message with no plain word, such as `'color'` or `08:03 ORA-00942`, starts its own group. Once 20 groups with its frames and punctuation have no plain word, it starts a *catch-all*, with a blank for each word that isn't pinned. That takes any unpinned values and never a plain word, so different codes mix there until you pin them. Without frames there's no catch-all, and such a message is `crowded` once there are 1,000 of those groups.
 - A pinned word never varies. Pin the words that tell failures apart, such as `404` or `denied`. A pin holds from its reply on, and can't change replies that were already sent.
 

@@ -16,6 +16,12 @@ const max_groups_per_shape = 2_000
 const max_bytes_per_shape = 4_000_000
 const overhead_per_text = 16
 
+// When this many groups differ from a message in the same places, those places hold names. It takes
+// more without frames, since messages that look alike may then come from anywhere, as "failed to
+// open file" and "failed to find user" do.
+const lookalikes_with_frames = 20
+const lookalikes_without_frames = 200
+
 // Messages with no plain word can't be told to be alike, so each starts a group. With frames, this
 // many such groups lead to a catch-all. Without, they're stopped while the shape still has room.
 const groups_before_catch_all = 20
@@ -271,8 +277,19 @@ fn State.first_template(self, sighting: Sighting) -> Template {
     return Template.catch_all(sighting.pieces, @pins)
   }
 
-  differences = @differences_from_same_code(sighting)
-  Template.among(differences, sighting.pieces, @pins, (group, at) => @slot_at(group, at))
+  needed = if sighting.frames.is_empty() {
+    lookalikes_without_frames
+  } else {
+    lookalikes_with_frames
+  }
+
+  Template.among(
+    @differences(sighting),
+    needed,
+    sighting.pieces,
+    @pins,
+    (group, at) => @slot_at(group, at),
+  )
 }
 
 fn State.next_number(self) -> Int {
@@ -285,11 +302,7 @@ fn State.next_number(self) -> Int {
   newest.key() + 1
 }
 
-// Without frames, messages that look alike may come from anywhere, as "failed to open file" and
-// "failed to find user" do.
-fn State.differences_from_same_code(self, sighting: Sighting) -> List<Difference> {
-  if sighting.frames.is_empty() { return [] }
-
+fn State.differences(self, sighting: Sighting) -> List<Difference> {
   // The groups are read one at a time, since a request hasn't the memory to copy them all.
   @groups.all_with_key(it => it.shape, sighting.shape).filter_map(row => {
     is_name = try row.read(group => group.template.name_places(sighting.pieces))

@@ -127,16 +127,17 @@ test "names that outnumber the other words are learned after twenty groups" {
     == Grouped { group: 22, template: "fa can't follow fb", values: [] }
 }
 
+// Adds a group with no blank, whatever the other groups are.
+fn State.add_unopened(edit self, number: Int, sighting: Sighting) {
+  template = Template(sighting.pieces)
+  @groups.insert(number, Group { shape: sighting.shape, frames: sighting.frames, template })
+}
+
 // Starts a group for each verb, and returns the template that the next message like them gets.
 fn template_after(verbs: [Text]) -> Text {
   var state = State {}
   for n, verb in verbs {
-    pieces = words.split("user {name(n)} {verb}")
-    state.groups.insert(n, Group {
-      shape: shape_of(["f"], pieces),
-      frames: ["f"],
-      template: Template(pieces),
-    })
+    state.add_unopened(n, Sighting("user {name(n)} {verb}", ["f"]))
   }
 
   state.learn(Sighting("user zoe left", ["f"])).template
@@ -161,11 +162,13 @@ test "without frames, names are learned after 200 groups, and other failures sti
   expect state.number_for("TimeoutError: pool") == 202
 }
 
-test "lookalikes teach nothing without frames, or without a word in common" {
+test "lookalikes teach nothing before 200 without frames, or ever without a word in common" {
   var state = State {}
-  for n in 1..=30 { expect state.learn(follow_error(n, [])).group == n }
-  for n in 31..=60 {
-    expect state.learn(Sighting("{name(n)} {name(n)}", ["f"])).group == n
+  for n in 1..=200 { expect state.learn(follow_error(n, [])).group == n }
+
+  frames = each<List<Text>>([], ["f"])
+  for n in 201..=430 {
+    expect state.learn(Sighting("{name(n)} {name(n)}", frames)).group == n
   }
 }
 
@@ -232,6 +235,24 @@ test "a shape has room for 2,000 groups, and a full one doesn't hold up the rest
   expect state.number_for("extra") fails Crowded {}
   expect state.number_for("last") == 2_000
   expect state.number_for("another shape") == 2_001
+}
+
+test "a shape that an earlier build filled stays full, and keeps its numbers" {
+  var state = State {}
+  (pattern, frames) = each<(Text, List<Text>)>(("NoSuchUser: X", []), ("'X'", []), ("'X'", ["f"]))
+  for n in 1..=2_000 {
+    state.add_unopened(n, Sighting(pattern.replace("X", name(n)), frames))
+  }
+
+  expect state.learn(Sighting(pattern.replace("X", "extra"), frames)) fails Crowded {}
+  expect state.learn(Sighting(pattern.replace("X", name(2_000)), frames)).group == 2_000
+}
+
+test "with frames, a catch-all starts even after 1,000 groups that an earlier build left" {
+  var state = State {}
+  for n in 1..2_000 { state.add_unopened(n, Sighting("{n}", ["f"])) }
+
+  for message in ["2000", "2001"] { expect state.learn(Sighting(message, ["f"])).group == 2_000 }
 }
 
 test "a shape with very large frames has room for fewer groups" {

@@ -11,9 +11,6 @@ import ./words { Piece }
 // matching words to outweigh each one.
 const words_per_name = 2
 
-// When this many templates differ from a message in the same places, those places hold names.
-const lookalikes_needed = 20
-
 pub type Slot = fixed(Piece) | blank(Blank)
 
 pub type Blank =
@@ -159,6 +156,7 @@ pub fn Template.name_places(self, pieces: [Piece]) -> NamePlaces? {
 // would start a group forever. Once enough of them have, the next starts with those blanks open.
 pub fn Template.among(
   differences: [Difference],
+  lookalikes_needed: Int,
   pieces: [Piece],
   pins: Pins,
   slot_at: fn(Int, Int) -> Slot,
