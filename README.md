@@ -60,10 +60,11 @@ Of every answer to a report, from the parsed request to the reply that's handed 
 - Messages that have the same number have the same frames, and the same pinned words in the same places. A pin counts from when it's saved.
 - A message that has a number gets it again, even if nothing can be saved.
 - A message only starts a group if no other accepts it.
-- If there's a blank that isn't a catch-all's, some plain word of the message isn't in one.
+- If there's a blank, some plain word of the message isn't in one, or else the message has frames and no plain word at all.
 
 Of every change to the saved data, including any that's added later:
 - A message keeps its number until a word in one of its blanks is pinned.
+- A catch-all has frames, and no plain word.
 - A new group's number is higher than every earlier one.
 - No group or pin is removed, and a group only changes by gaining or widening blanks. This is also checked before each save.
 

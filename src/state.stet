@@ -59,7 +59,12 @@ fn shape_of(frames: [Text], pieces: [Piece]) -> Shape {
   hash.digest()
 }
 
-data Group { shape: Shape, frames: List<Text>, template: Template }
+type Group { shape: Shape, frames: List<Text>, template: Template }
+  // Nothing but its frames ties a catch-all's messages together.
+  claim if @template.is_catch_all() { not @frames.is_empty() and not @template.has_plain_word() }
+
+pub Group is store.Row
+
 data GroupIndexes { shape: store.Index<Shape> }
 
 GroupIndexes is store.Indexes<Int, Group> {
@@ -272,6 +277,11 @@ fn State.start_group(edit self, sighting: Sighting) -> Grouped {
 }
 
 fn State.first_template(self, sighting: Sighting) -> Template {
+  claim result.holds(sighting.pieces, @pins)
+  claim if result.is_catch_all() {
+    not sighting.frames.is_empty() and not result.has_plain_word()
+  }
+
   if not sighting.frames.is_empty()
       and @peers_without_plain_word(sighting) >= groups_before_catch_all {
     return Template.catch_all(sighting.pieces, @pins)

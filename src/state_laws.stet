@@ -69,3 +69,17 @@ pub proof fn groups_keep_failures_apart(state: State, number: Int, a: Sighting, 
     if state.pins.has(piece.text) { b.pieces[at] == piece }
   }
 }
+
+// **No wearing away.** If a sighting's template has a blank, one of its plain words isn't in one.
+// Or else it has frames, and no plain word at all.
+pub proof fn only_frames_replace_a_plain_word(state: State, number: Int, sighting: Sighting) {
+  require state.files_under(number, sighting)
+  claim if state.groups.row(number) is some(group)
+      and any slot in group.template.slots { slot is :blank(_) } {
+    (any at, piece in sighting.pieces {
+      piece.kind is :plain and group.template.slots[at] == :fixed(piece)
+    })
+      or (not sighting.frames.is_empty()
+        and every piece in sighting.pieces { piece.kind is not :plain })
+  }
+}

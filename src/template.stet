@@ -40,6 +40,8 @@ pub fn Template.catch_all(pieces: [Piece], pins: Pins) -> Template {
   }
 }
 
+pub fn Template.is_catch_all(self) -> Bool { @slots.any(slot => slot is :blank(:catch_all)) }
+
 pub fn Template.has_plain_word(self) -> Bool {
   @slots.any(slot => slot is :fixed(own) and own.kind is :plain)
 }
@@ -161,7 +163,7 @@ pub fn Template.among(
   pins: Pins,
   slot_at: fn(Int, Int) -> Slot,
 ) -> Template {
-  claim result.holds(pieces, pins)
+  claim result.holds(pieces, pins) and not result.is_catch_all()
 
   var lookalikes = Map<NamePlaces, Int>()
   for Difference { is_name, .. } in differences {
