@@ -249,19 +249,19 @@ fn State.check_room(self, sighting: Sighting) {
   groups = @groups.count_by(it => it.shape, sighting.shape) + 1
   bytes = @groups.sum_by(it => it.shape, sighting.shape) + sighting.stored_size()
   if groups > max_groups_per_shape or bytes > max_bytes_per_shape { fail Crowded {} }
-  if sighting.frames.is_empty()
-      and @peers_without_plain_word(sighting) >= max_groups_without_plain_word {
+
+  // The groups are only read once there are enough of them.
+  stands_alone = sighting.frames.is_empty() and not sighting.has_plain_word()
+  if stands_alone
+      and groups > max_groups_without_plain_word
+      and @count_without_plain_word(sighting.shape) >= max_groups_without_plain_word {
     fail Crowded {}
   }
 }
 
-// Counts the groups of the sighting's shape that, like it, have no plain word. It's 0 if it has
-// one.
-fn State.peers_without_plain_word(self, sighting: Sighting) -> Int {
-  if sighting.has_plain_word() { return 0 }
-
+fn State.count_without_plain_word(self, shape: Shape) -> Int {
   var count = 0
-  for row in @groups.all_with_key(it => it.shape, sighting.shape) {
+  for row in @groups.all_with_key(it => it.shape, shape) {
     if not row.read(group => group.template.has_plain_word()) { count += 1 }
   }
 
@@ -282,17 +282,16 @@ fn State.first_template(self, sighting: Sighting) -> Template {
     not sighting.frames.is_empty() and not result.has_plain_word()
   }
 
-  if not sighting.frames.is_empty()
-      and @peers_without_plain_word(sighting) >= groups_before_catch_all {
-    return Template.catch_all(sighting.pieces, @pins)
+  has_frames = not sighting.frames.is_empty()
+  if not sighting.has_plain_word() {
+    if has_frames and @count_without_plain_word(sighting.shape) >= groups_before_catch_all {
+      return Template.catch_all(sighting.pieces, @pins)
+    }
+
+    return Template(sighting.pieces)
   }
 
-  needed = if sighting.frames.is_empty() {
-    lookalikes_without_frames
-  } else {
-    lookalikes_with_frames
-  }
-
+  needed = if has_frames { lookalikes_with_frames } else { lookalikes_without_frames }
   Template.among(
     @differences(sighting),
     needed,

@@ -185,6 +185,28 @@ fn check_least_memory(socket: net.Socket, port: net.Port) {
   _ = exec.stop(server, :kill, 10s)
 }
 
+fn check_largest_catch_all(socket: net.Socket, port: net.Port) {
+  server = start_server(port, "catch-all", "32M")
+  for n in 1..=30 {
+    number = group_of(socket, n.zero_pad(2) + " 1".repeat(4_095), ["main"])
+    if number != min(n, 21) { panic("a long fault with no plain word got group {number}") }
+  }
+
+  _ = exec.stop(server, :kill, 10s)
+}
+
+// These lookalikes nearly fill their shape, and only the last place has a word that most share.
+fn check_largest_lookalikes(socket: net.Socket, port: net.Port) {
+  server = start_server(port, "lookalikes", "32M")
+  for n in 1..=202 {
+    last = if n <= 200 { "usual" } else { name(n) }
+    number = group_of(socket, "x" + " {name(n)}".repeat(540) + " {last}")
+    if number != n { panic("a long lookalike got group {number}") }
+  }
+
+  _ = exec.stop(server, :kill, 10s)
+}
+
 // Returns the refusal that ends a run of different failures, which have these frames and this many
 // values. Each starts a group, widens it and is then recognized.
 fn fill_shape(socket: net.Socket, frames: List<Text>, values: Int) -> Text {
@@ -238,5 +260,7 @@ fn main() {
   check_room_to_answer(socket, port, "16M")
   check_filling_memory(socket, port)
   check_least_memory(socket, port)
+  check_largest_catch_all(socket, port)
+  check_largest_lookalikes(socket, port)
   check_full_memory(socket, port)
 }
