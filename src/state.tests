@@ -133,22 +133,52 @@ fn State.add_unopened(edit self, number: Int, sighting: Sighting) {
   @groups.insert(number, Group { shape: sighting.shape, frames: sighting.frames, template })
 }
 
-// Starts a group for each verb, and returns the template that the next message like them gets.
-fn template_after(verbs: [Text]) -> Text {
-  var state = State {}
-  for n, verb in verbs {
-    state.add_unopened(n, Sighting("user {name(n)} {verb}", ["f"]))
-  }
+// Returns this many messages, which have a new name in place of each X.
+fn lookalikes(count: Int, pattern: Str) -> List<Text> {
+  List.filled_by(count, n => pattern.replace("X", name(n)))
+}
 
-  state.learn(Sighting("user zoe left", ["f"])).template
+// Adds a group for each message, and returns the template that "user zoe left early" then gets.
+fn template_after(messages: [Text]) -> Text {
+  var state = State {}
+  for n, message in messages { state.add_unopened(n, Sighting(message, ["f"])) }
+
+  state.learn(Sighting("user zoe left early", ["f"])).template
 }
 
 test "places open unless more than half of all their lookalikes have one word there" {
-  same = List.filled(20, Text("joined"))
-  different = List.filled_by(20, n => name(n))
-  expect template_after(same + different) == `user {} {}`
-  expect template_after(same + different[1..]) == "user zoe left"
-  expect template_after(different[1..] + same) == "user zoe left"
+  (same, different) = (lookalikes(20, "user X came early"), lookalikes(20, "user X X early"))
+  expect template_after(same + different) == `user {} {} early`
+  expect template_after(same + different[1..]) == "user zoe left early"
+  expect template_after(different[1..] + same) == "user zoe left early"
+}
+
+test "of the sets of places that can open, the first to have 20 groups does" {
+  (middle, end) = (lookalikes(20, "user X X early"), lookalikes(30, "user zoe X X"))
+  expect template_after(middle + end) == `user {} {} early`
+  expect template_after(middle[1..] + end + middle[..1]) == `user zoe {} {}`
+  expect template_after(lookalikes(20, "user X came early") + end) == `user zoe {} {}`
+}
+
+test "a blank isn't a word that lookalikes have in common" {
+  var state = State {}
+  for n in 1..=20 {
+    for who in ["ann", "bo"] {
+      expect state.learn(Sighting("user {who} {name(n)} {name(n)}", ["f"])).group == n
+    }
+  }
+
+  expect state.learn(Sighting("user zoe left early", ["f"])).template == `user {} {} {}`
+}
+
+test "catch-alls aren't lookalikes of a message that has a plain word" {
+  var state = State {}
+  for n in 1..=40 {
+    if n > 20 { state.pin("E{n}") }
+    expect state.learn(Sighting("{n} E{n}", ["f"])).group == n
+  }
+
+  expect state.learn(Sighting("disk full", ["f"])).template == "disk full"
 }
 
 test "without frames, names are learned after 200 groups, and other failures still get a number" {
