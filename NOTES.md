@@ -1,13 +1,8 @@
 # Notes
 
 ## Open questions
-- **What does a pin do to a group that already mixes that word with others?** Replies that were sent can't be taken back, so a pin holds from when it's confirmed. Messages that had the word in a blank then move to another group, and the old number stays with the rest.
-- **Can a word be unpinned?** No, since the spec says "never".
-- **Does a pin match another case, or part of a word?** No. `timeout` isn't `Timeout` or `db.timeout`, which can be pinned too. Nor does a pin match inside a run of Chinese or Japanese.
-- **Should one fault always get one number?** It doesn't if no plain word stays, as in `'color'` or a time followed by `ORA-00942`, or if its name is inside a run of Chinese or Japanese, or if it's mostly names and has no frames. Each message then starts a group, and after 2,000 the rest are `crowded` for good. Without frames, so is any other new failure with that punctuation. Grouping by frames alone at that point would answer them, but could mix different failures.
-- **How are stack frames compared?** Exactly, and in order. An application that wants its numbers to outlast a new release should leave line numbers out of its frames.
-- **Who may call?** Anyone who can reach the port may report. Pinning takes the operators' token. There's no quota for each sender, and groups never expire, so one sender can fill memory and keep every new failure from getting a number until the limit is raised. It can also keep the server busy, since a report takes up to about 10 ms where 2,000 groups have its frames and punctuation.
-- **May an upgrade renumber messages with newly assigned Unicode characters?** No, by rule 3, so the fingerprints in src/words.tests fail if Stet's tables change. The owner then has to accept that for those characters, or have the old tables kept in this program.
+- **May a colored message's old group take a message whose code is unfinished?** It does, as it did before: the old group of `a ESC[31m` takes `a ESC[31`. A saved `a ESC[{}` doesn't show which of the two it has held, and the unfinished one has to keep its number. No other message can get such a number.
+- **Do values count toward "the same places" of lookalikes?** No, as before. Only the places where a plain word would vary are compared and opened, and values then vary as in any group. A blank counts among the groups, but is never their "one same word".
 
 ## Rules that must always hold
 1. Filling the template that I get back with the values that I get back gives my message exactly.
@@ -18,6 +13,12 @@
 6. Only an operator can pin a word, and the token is never shown, logged or saved.
 
 ## Other rules
+- A word can't be unpinned. A pin matches exactly: `timeout` isn't `Timeout` or `db.timeout`, which can be pinned too.
+- Messages that had a word in a blank move to another group when it's pinned, and the old number stays with the rest.
+- Frames are compared exactly, and in order. An application that wants its numbers to outlast a new release should leave line numbers out of its frames.
+- There's no quota for each sender, so one can fill memory and keep every new failure from getting a number until the limit is raised. It can also keep the server busy, since a report can take tens of milliseconds where its shape is nearly full.
+- An unfinished terminal code, such as `ESC[31`, is split like any other text. A code ends a word as a comma would, so `'ESC[1mkey'` isn't alone in its quotes.
+- If several sets of places can open, it's the one that first had enough lookalikes, going from the oldest group.
 - `_`, `/`, `\`, `@` and `%` are part of a word. So are `.`, `-`, `+` and an apostrophe inside one, and a sign before a digit.
 - A run of Chinese or Japanese letters is one word, apart from any digits or Latin letters beside it.
 - A blank holds exactly one word, so `Mary Ann` in place of `Mary` leads to another group.

@@ -48,9 +48,17 @@ A message joins the oldest group that has the same frames, spaces and punctuatio
 - A message with no plain word, such as `'color'` or `08:03 ORA-00942`, starts its own group. Once 20 groups with its frames and punctuation have no plain word, it starts a *catch-all*, with a blank for each word that isn't pinned. That takes any unpinned values and never a plain word, so different codes mix there until you pin them. Without frames there's no catch-all, and such a message is `crowded` once there are 1,000 of those groups.
 - A pinned word never varies. Pin the words that tell failures apart, such as `404` or `denied`. A pin holds from its reply on, and can't change replies that were already sent.
 
+A run of Chinese or Japanese letters is one word. So a name inside one isn't learned and can't be pinned, and such a fault can take a number for each name until it's `crowded`.
+
 ## Upgrading
 
-**A message that has a terminal code gets a new number once,** when you upgrade from a build that took the code's end for part of a word. Its old number isn't given out again. If you pinned a word like `31mtimeout` to get around that, pin `timeout`. Every other message keeps its number. So a group that an earlier build opened too widely, such as `user {} {} {} {}`, goes on taking what fits it until you pin the words that tell those failures apart.
+Messages keep their numbers, with two exceptions:
+- **A message that has a terminal code may get a new number once,** when you upgrade from a build that split such codes into words. Its old number goes to no other failure. If you pinned a word like `31mtimeout`, pin `timeout` too.
+- If a build has newer Unicode tables, a message with a newly assigned character may get a new number.
+
+So groups stay as an earlier build left them. One that was opened too widely, such as `user {} {} {} {}`, goes on taking what fits it until you pin the words that tell those failures apart. Frames and punctuation that have reached 2,000 groups or 4 MB stay `crowded`.
+
+Once a catch-all has been saved, a build without catch-alls refuses to start on the data.
 
 ## What's proved
 
@@ -78,8 +86,8 @@ Of pinning:
 They take the word of the library's store, that a change which succeeds is on disk and is read back. They say nothing of a request that panics or runs out of memory, which gets no reply. They're about one build, and take as given its splitting into words, its comparison of two words, and the hash of frames and punctuation by which it finds groups.
 
 So these are only tested:
-- **That numbers outlast an upgrade.** A data folder from the first release has to give the answers that it gave then. Splitting is held to a model, and to fingerprints of how that release treated each character.
-- **That the grouping is as described above,** against a model that shares no code with it.
+- **That numbers outlast an upgrade.** Data folders from earlier builds have to give the answers that they gave then. Splitting, terminal codes included, is held to a model, and to fingerprints of how the first release treated each character.
+- **That the grouping is as described above,** against a model that shares no code with it. That includes lookalikes, with and without frames, and when a catch-all starts. The limits behind `crowded` have tests of their own.
 - That numbers and pins survive restarts, crashes and power cuts, and requests that race.
 - That a valid new message or pin is accepted, and what happens when the disk is slow or full, or memory is full. It's proved that memory is checked before each save, but not that the check leaves enough.
 - Datagrams, JSON and the `id`. The limits on sizes are checked on each request, and tested from both sides.
@@ -87,4 +95,4 @@ So these are only tested:
 
 ## The code
 
-In src/, `words` splits a message, `template` compares and widens, and `notation` writes a template out. `state` holds the groups and the `pins`. `datagrams` receives requests, `protocol` parses them and `service` carries them out, with `operator` to check the token and `memory` to keep room for answering. The two `_laws` files hold proofs, and golden/ has the first release's data folder.
+In src/, `words` splits a message, `template` compares and widens, and `notation` writes a template out. `state` holds the groups and the `pins`. `datagrams` receives requests, `protocol` parses them and `service` carries them out, with `operator` to check the token and `memory` to keep room for answering. The two `_laws` files hold proofs, and golden/ has data folders that earlier builds wrote.

@@ -563,7 +563,7 @@ test "a shutdown refuses a request that the disk holds up, and ends after 10 sec
 
 // ## Data that an earlier build saved
 //
-// The first release wrote these files, and gave these answers. If a change fails these tests, it
+// Earlier builds wrote these files, and gave these answers. If a change fails these tests, it
 // would renumber the failures on every server that's running. So don't write the files again: mend
 // the change, or have it convert the saved groups.
 

@@ -179,7 +179,8 @@ fn fingerprint(first: u32, last: u32) -> Text {
 }
 
 // These are the first release's. They also change if a new version of Stet has newer Unicode
-// tables, and then only messages with the characters that it changed are renumbered.
+// tables. They may then be replaced only if every character that's split differently is newly
+// assigned.
 test fingerprint {
   0, 0x7f            => "3627378910df5b04"
   0x80, 0xffff       => "07ec45b0a17c011a"
