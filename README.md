@@ -34,7 +34,7 @@ A refusal is `{"error":…,"detail":…}`. A datagram that isn't a JSON object w
 |-|-|
 | `bad_request` | A field is missing, unknown, invalid or too large. |
 | `forbidden` | The token is wrong. |
-| `crowded` | The message needs a new group, but 2,000 groups already have its frames and punctuation, or with it they would take over 4 MB. For a message with no frames and no plain word, 1,000 such groups are enough. |
+| `crowded` | The message needs a new group, but 2,000 groups already have its frames and punctuation, or with it they would take over 4 MB. Or it has no frames and no plain word, and so do 1,000 groups with its punctuation. |
 | `unavailable` | The server couldn't confirm a save, as when its disk or memory is full. Try again later. |
 
 ## How messages are grouped
@@ -52,11 +52,11 @@ A run of Chinese or Japanese letters is one word. So a name inside one isn't lea
 
 ## Upgrading
 
-Messages keep their numbers, with two exceptions:
+An upgrade keeps each message's number, with two exceptions:
 - **A message that has a terminal code may get a new number once,** when you upgrade from a build that split such codes into words. Its old number goes to no other failure. If you pinned a word like `31mtimeout`, pin `timeout` too.
 - If a build has newer Unicode tables, a message with a newly assigned character may get a new number.
 
-So groups stay as an earlier build left them. One that was opened too widely, such as `user {} {} {} {}`, goes on taking what fits it until you pin the words that tell those failures apart. Frames and punctuation that have reached 2,000 groups or 4 MB stay `crowded`.
+Groups stay as an earlier build left them. One that was opened too widely, such as `user {} {} {} {}`, goes on taking what fits it until you pin the words that tell those failures apart. Frames and punctuation that have reached 2,000 groups or 4 MB stay `crowded`.
 
 Once a catch-all has been saved, a build without catch-alls refuses to start on the data.
 
