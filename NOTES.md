@@ -1,16 +1,15 @@
 # Notes
 
 ## Open questions
-- **May a colored message's old group take a message whose code is unfinished?** It does, as it did before: the old group of `a ESC[31m` takes `a ESC[31`. A saved `a ESC[{}` doesn't show which of the two it has held, and the unfinished one has to keep its number. No other message can get such a number.
-- **Do values count toward "the same places" of lookalikes?** No, as before. Only the places where a plain word would vary are compared and opened, and values then vary as in any group. A blank counts among the groups, but is never their "one same word".
+- **Is forgetting a template that could never be taught an error?** Yes, it's `bad_request`, as teaching it would be, so that a stray brace doesn't look like a success. A valid one that isn't taught is `forgotten`.
 
 ## Rules that must always hold
-1. Filling the template that I get back with the values that I get back gives my message exactly.
-2. A pinned word never becomes a blank, and messages with different pinned words never share a group, colored or not.
-3. A group number is never given to another failure, even after a restart, a power cut or an upgrade.
-4. The same message with the same frames always gets the same number, unless a word in one of its blanks has been pinned since. So it's safe to send a request again. The only exceptions are the upgrades that README.md lists.
-5. Different failures stay apart: messages with different frames never share a group, and a template keeps a plain word or has no blank. The one exception is a catch-all, which has frames and never takes a plain word.
-6. Only an operator can pin a word, and the token is never shown, logged or saved.
+1. Taught or learned, filling the template that I get back with the values that I get back gives my message exactly.
+2. A pinned word never becomes a blank, no value holds one, and messages with different pinned words never share a group, colored or not.
+3. A group number is never given to another failure, even after a restart, a power cut or an upgrade, or while its template is forgotten.
+4. The same message with the same frames always gets the same number, unless a word in one of its blanks has been pinned since, or a template that it matches has been taught or forgotten. With the same templates and pins as at an earlier time, it gets the number that it got then. So it's safe to send a report again. The only exceptions are the upgrades that README.md lists.
+5. Different failures stay apart: messages with different frames never share a group, a taught template has a word outside its blanks, and a learned one keeps a plain word or has no blank. The one exception is a catch-all, which has frames and never takes a plain word.
+6. Only an operator can pin a word, or teach, forget or list templates, and the token is never shown, logged or saved.
 
 ## Other rules
 - A word can't be unpinned. A pin matches exactly: `timeout` isn't `Timeout` or `db.timeout`, which can be pinned too.
@@ -18,12 +17,17 @@
 - Frames are compared exactly, and in order. An application that wants its numbers to outlast a new release should leave line numbers out of its frames.
 - There's no quota for each sender, so one can fill memory and keep every new failure from getting a number until the limit is raised. It can also keep the server busy, since a report can take tens of milliseconds where its shape is nearly full.
 - An unfinished terminal code, such as `ESC[31`, is split like any other text. A code ends a word as a comma would, so `'ESC[1mkey'` isn't alone in its quotes.
+- After an upgrade, a colored message's old group still takes the same message with its code unfinished: the old group of `a ESC[31m` takes `a ESC[31`. No other message can get such a number.
+- Values don't count toward "the same places" of lookalikes. Only the places where a plain word would vary are compared and opened, and values then vary as in any group. A blank counts among the groups, but is never their "one same word".
 - If several sets of places can open, it's the one that first had enough lookalikes, going from the oldest group.
 - `_`, `/`, `\`, `@` and `%` are part of a word. So are `.`, `-`, `+` and an apostrophe inside one, and a sign before a digit.
 - A run of Chinese or Japanese letters is one word, apart from any digits or Latin letters beside it.
-- A blank holds exactly one word, so `Mary Ann` in place of `Mary` leads to another group.
+- A learned blank holds exactly one word, so `Mary Ann` in place of `Mary` leads to another group.
 - Groups are numbered from 1, and never merge or expire. A group's template can change between replies, so identify it by its number.
-- Pinning a word again succeeds, and changes nothing, even if nothing can be saved.
+- Pinning a word again, teaching a template again and forgetting one that isn't taught all succeed, and change nothing, even if nothing can be saved.
+- An invalid word or template is `bad_request` even if the token is wrong too.
+- Toward a taught template's 4 MB, each group counts its frames, the template and the pinned words in its blanks, with 16 bytes more for each. The rest of the message isn't saved. Groups that a later pin has emptied still count.
+- Forgetting a template makes room among the 500, but its groups stay on disk and in memory.
 - While the disk or memory is full, a message that needs no new group and no widening is still answered. Memory counts as full 6 MB short of 70% of its limit, to leave room for that. Changes that are waiting for the disk count too, so a flood can get `unavailable` sooner.
-- An operator can still pin a word then, until memory is 6 MB short of 75% of its limit or the disk's small reserve is used up, unless the disk takes no writes at all.
+- An operator can still pin, teach and forget then, until memory is 6 MB short of 75% of its limit or the disk's small reserve is used up, unless the disk takes no writes at all.
 - A request waits for its save, however slow the disk is. A shutdown answers the requests that have begun, with `unavailable` if the disk holds one up for 10 seconds.
