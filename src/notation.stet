@@ -1,5 +1,7 @@
 // How a template is written for clients: a blank is {}, and a message's own braces are doubled.
 
+const braces = ascii_set(`{}`)
+
 // What a client gets by filling a template from left to right. It's none if a brace stands alone,
 // or if there isn't exactly one value for each blank.
 pub spec fn filled(template: [u8], values: [Text]) -> [u8]? {
@@ -10,6 +12,26 @@ pub spec fn filled(template: [u8], values: [Text]) -> [u8]? {
   if second == first { return [first] + (try filled(template[2..], values)) }
   if first != '{' or second != '}' or values.size == 0 { return none }
   values[0].bytes + (try filled(template[2..], values[1..]))
+}
+
+// Returns the text before, between and after a template's blanks, or none if a brace stands alone.
+pub fn fixed_parts(template: Str) -> List<Text>? {
+  claim if result is some(parts) { parts.size > 0 }
+
+  var parts = List<Text>(), part = "", rest = template
+  while rest.find_in(braces) is some(at) {
+    part.add(rest[..at])
+    match rest.bytes[at..] {
+      ['{', '}', ..] => parts.push(replace(edit part, ""))
+      ['{', '{', ..] => part.push('{')
+      ['}', '}', ..] => part.push('}')
+      else => return none
+    }
+
+    rest = rest[at + 2..]
+  }
+
+  parts + [part + rest]
 }
 
 // A template and the values for its blanks, which are built up together.
