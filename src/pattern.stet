@@ -1,6 +1,6 @@
 // A pattern is a template as an operator writes it. Its blanks hold any text, and it never widens.
 import ./notation
-import ./words
+import ./words { Piece }
 
 const max_pattern_size = 1_024
 
@@ -34,4 +34,42 @@ pub fn fixed_words(template: Str) -> List<Text>? {
   }
 
   if whole_blanks == blanks.size { found } else { none }
+}
+
+// ## Matching
+
+// A message, as a pattern divides it. `fixed` has the text before, between and after the blanks.
+pub type Match { pub readonly pattern: Text, fixed: List<Text>, blanks: List<List<Piece>> }
+  claim @fixed.size == @blanks.size + 1
+
+// Each blank takes as little as it can. That leaves the most for the rest of the pattern, so
+// there's never a reason to go back and try another filling.
+pub fn match_of(pattern: Str, pieces: [Piece]) -> Match? {
+  fixed = try notation.fixed_parts(pattern)
+  (message, can_cut) = (words.join(pieces), words.cut_points(pieces))
+  if not stands_at(fixed[0], 0, message, can_cut) { return none }
+
+  var values = List<Str>(), start = fixed[0].size
+  for at in 1..fixed.size {
+    part = fixed[at]
+    earliest = if at == fixed.size - 1 { max(start, message.size - part.size) } else { start }
+    end = try find_part(part, earliest, message, can_cut)
+    values.push(message[start..end])
+    start = end + part.size
+  }
+
+  // No word or terminal code was cut, so a value has the same words as it had in the message.
+  Match { pattern, fixed, blanks: values.map(value => words.split(value)) }
+}
+
+fn find_part(part: Str, earliest: Int, message: Str, can_cut: [Bool]) -> Int? {
+  for at in earliest..=message.size - part.size {
+    if stands_at(part, at, message, can_cut) { return at }
+  }
+
+  none
+}
+
+fn stands_at(part: Str, at: Int, message: Str, can_cut: [Bool]) -> Bool {
+  can_cut[at] and message.bytes[at..].starts_with(part) and can_cut[at + part.size]
 }

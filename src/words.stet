@@ -36,19 +36,52 @@ pub fn split(message: Str) -> List<Piece> {
   pieces
 }
 
+pub fn join(pieces: [Piece]) -> Text {
+  claim result.bytes == joined(pieces)
+
+  var message = ""
+  for at, each in pieces {
+    invariant message.bytes == joined(pieces[..at])
+
+    message.add(each.text)
+  }
+
+  message
+}
+
 pub fn is_word(text: Str) -> Bool { split(text)[..] is [only] and only.kind is not :gap }
 
 // A terminal code, such as the ESC[31m that turns text red, is punctuation even though it has
 // letters and digits. So this puts a space in place of each of its bytes.
 fn with_terminal_codes_masked(message: Str) -> Text {
   var masked = copy message.bytes
-  for start, byte in message.bytes {
-    if byte != 0x1b or message.get(start + 1) != '[' { continue }
-    end = message.bytes.skip(start + 2, code_parameters)
-    if message.get(end) is some(last) and last.is_letter() { masked[start..=end].fill(' ') }
+  for start in 0..message.size {
+    if terminal_code_end(message, start) is some(end) { masked[start..end].fill(' ') }
   }
 
   masked.into_text() else panic("a terminal code is ASCII, so masking it can't break a character")
+}
+
+// Returns the offset just past the terminal code that begins at `start`, if one does.
+fn terminal_code_end(text: Str, start: Int) -> Int? {
+  if text[start] != 0x1b or text.get(start + 1) != '[' { return none }
+  last = text.bytes.skip(start + 2, code_parameters)
+  if (try text.get(last)).is_letter() { last + 1 } else { none }
+}
+
+// For each offset in the message, its end included, returns whether a cut there would leave every
+// word, terminal code and character whole.
+pub fn cut_points(pieces: [Piece]) -> List<Bool> {
+  var can_cut = List<Bool>()
+  for Piece { kind, text } in pieces {
+    var whole_until = if kind is :gap { 0 } else { text.size }
+    for at in 0..text.size {
+      can_cut.push(at == 0 or (at >= whole_until and text.is_boundary(at)))
+      if terminal_code_end(text, at) is some(end) { whole_until = end }
+    }
+  }
+
+  can_cut + [true]
 }
 
 fn piece(message: Str, masked: Str, start: Int, end: Int) -> Piece {
