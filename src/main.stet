@@ -11,9 +11,13 @@ import ./operator
 import ./pins
 import ./service
 import ./state { database }
+import ./taught
 
-// `respond` is proved to check the token, and there's no other way to pin a word.
+// `respond` is proved to check the token, and there's no other way to do what operators may.
 claim never uses pins.Pins.add except [service.respond]
+claim never uses taught.Taught.add except [service.respond]
+claim never uses taught.Taught.remove except [service.respond]
+claim never uses taught.Taught.page except [service.respond]
 
 data Options is cli.Cli {
   listen: net.Address,  // where applications send their messages

@@ -5,7 +5,7 @@ import serving
 // How much of the memory limit may be in use. Groups stop first, so that a flood of reports can't
 // lock the operators out.
 pub const percent_for_groups = 70
-pub const percent_for_pins = 75
+pub const percent_for_operators = 75
 
 // The store alone would fill so much memory that a large report went unanswered. That takes up to
 // 2 MB, and under a small limit the program's code takes up to 4 MB more.
@@ -47,7 +47,7 @@ pub fn room_for(size: Size, percent: Int) -> Room {
 test "a change counts until it ends, and only once" {
   first = room_for(100, percent_for_groups)
   {
-    _second = room_for(20, percent_for_pins)
+    _second = room_for(20, percent_for_operators)
     expect Waiting.total() == 120
   }
 

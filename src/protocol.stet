@@ -1,6 +1,7 @@
 // What requests and replies look like. Each is one JSON object in one datagram.
 import format
 import json { Json }
+import ./pattern { Pattern }
 import ./pins
 
 pub const max_datagram_size = 65_507  // The most that UDP carries over IPv4.
@@ -18,12 +19,39 @@ pub type Frames = List<Text> where it.size <= max_frames
 
 pub data Report { id: Id?, message: Message, frames: Frames = [] }
 pub data Pin { id: Id?, token: Text, word: pins.Word }
+pub data Teaching { id: Id?, token: Text, template: Pattern }
+pub data Listing { id: Id?, token: Text, after: Text? }
 
-pub type Request = report(Report) | pin(Pin)
+pub type Request =
+  | report(Report)
+  | pin(Pin)
+  | teach(Teaching)
+  | forget(Teaching)
+  | templates(Listing)
+
 pub Request is Json { tag = :member("op") }
+
+// The token of any request but a report.
+pub spec fn Request.token(self) -> Text? {
+  match self {
+    :report(_) => none
+    :pin(asked) => asked.token
+    :teach(asked) | :forget(asked) => asked.token
+    :templates(asked) => asked.token
+  }
+}
 
 pub data Pinned { pinned: Text }
 pub Pinned is Json
+
+pub data Confirmed { taught: Text }
+pub Confirmed is Json
+
+pub data Forgotten { forgotten: Text }
+pub Forgotten is Json
+
+pub data Templates { templates: List<Text> }
+pub Templates is Json
 
 pub type Problem = bad_request | forbidden | crowded | unavailable
 pub data Refusal { error: Problem, detail: Text }

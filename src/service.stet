@@ -5,9 +5,11 @@ import server/rules
 import server/saved_state
 import ./memory
 import ./operator { Operator, Token }
+import ./pattern { Pattern }
 import ./pins
-import ./protocol { Pinned, Refusal, Report }
+import ./protocol { Confirmed, Forgotten, Pinned, Refusal, Report, Templates }
 import ./state { database, Crowded, Grouped, Sighting, State }
+import ./taught
 
 // Returns none for a datagram that gets no reply.
 pub fn respond(datagram: [u8], token: Token) -> Text? {
@@ -21,9 +23,34 @@ pub fn respond(datagram: [u8], token: Token) -> Text? {
     }
   }
 
+  // So it is with teaching, forgetting and listing.
+  claim before taught.Taught.add(_, template) {
+    any protocol.parse(source) returned request {
+      source == datagram
+        and request is :teach(asked)
+        and asked.template == template
+        and token.matches(asked.token)
+    }
+  }
+
+  claim before taught.Taught.remove(_, template) {
+    any protocol.parse(source) returned request {
+      source == datagram
+        and request is :forget(asked)
+        and asked.template == template
+        and token.matches(asked.token)
+    }
+  }
+
+  claim before taught.Taught.page(_, _) {
+    any protocol.parse(source) returned request {
+      source == datagram and request is :templates(asked) and token.matches(asked.token)
+    }
+  }
+
   // The reply to a wrong guess depends on the datagram alone, so it says nothing more of the token.
   claim every protocol.parse(_) returned request {
-    if request is :pin(asked) and not token.matches(asked.token) {
+    if request.token() is some(guess) and not token.matches(guess) {
       result == protocol.reply(protocol.envelope(datagram)?.id, Refusal {
         error: :forbidden,
         detail: "wrong token",
@@ -31,7 +58,7 @@ pub fn respond(datagram: [u8], token: Token) -> Text? {
     }
   }
 
-  // A reply only tells of a group or a pin that `group` or `pin` returned for this request.
+  // A reply only tells of a group or a change that was returned for this request.
   claim before protocol.reply<Grouped>(_, body) {
     any protocol.parse(source) returned request {
       source == datagram and request is :report(asked) and group(asked) returned body
@@ -39,6 +66,8 @@ pub fn respond(datagram: [u8], token: Token) -> Text? {
   }
 
   claim before protocol.reply<Pinned>(_, body) { pin returned body }
+  claim before protocol.reply<Confirmed>(_, body) { teach returned body }
+  claim before protocol.reply<Forgotten>(_, body) { forget returned body }
 
   // Every valid report reaches `group`, so nothing else can refuse one that has a number.
   claim after protocol.parse(_) returned request {
@@ -64,11 +93,10 @@ pub fn respond(datagram: [u8], token: Token) -> Text? {
   {
     match protocol.parse(datagram) {
       :report(report) => protocol.reply(id, group(report))
-      :pin(request) => {
-        by = token.verify(request.token)
-          else fail Refusal { error: :forbidden, detail: "wrong token" }
-        protocol.reply(id, pin(by, request.word))
-      }
+      :pin(asked) => protocol.reply(id, pin(admit(token, asked.token), asked.word))
+      :teach(asked) => protocol.reply(id, teach(admit(token, asked.token), asked.template))
+      :forget(asked) => protocol.reply(id, forget(admit(token, asked.token), asked.template))
+      :templates(asked) => protocol.reply(id, list(admit(token, asked.token), asked.after))
     }
   } catch e {
     match e {
@@ -77,12 +105,18 @@ pub fn respond(datagram: [u8], token: Token) -> Text? {
         error: :crowded,
         detail: "too many groups have these frames and this punctuation",
       })
+      taught.TooMany(_) =>
+        protocol.reply(id, Refusal { error: :crowded, detail: "too many templates are taught" })
       error.Error(failure) => {
         Log.line("can't save a change: {failure}")
         protocol.reply(id, Refusal { error: :unavailable, detail: "can't save now, so try again" })
       }
     }
   }
+}
+
+fn admit(token: Token, given: Str) -> Operator {
+  token.verify(given) else fail Refusal { error: :forbidden, detail: "wrong token" }
 }
 
 fn group(report: Report) -> Grouped {
@@ -135,7 +169,7 @@ fn pin(_by: Operator, word: pins.Word) -> Pinned {
   // A request that's sent again saves nothing, so it succeeds even if nothing can be saved.
   if database.state().pins.has(word) { return Pinned { pinned: word } }
 
-  _room = memory.room_for(word.size, memory.percent_for_pins)
+  _room = memory.room_for(word.size, memory.percent_for_operators)
   database.change(rules.no_caller(), (state, tx) => {
     claim state.pins.has(word)
 
@@ -144,4 +178,52 @@ fn pin(_by: Operator, word: pins.Word) -> Pinned {
   })
 
   Pinned { pinned: word }
+}
+
+fn teach(_by: Operator, template: Pattern) -> Confirmed {
+  // It's only confirmed if it was taught on disk, or in a change that was then saved.
+  claim if succeeds { result.taught == template }
+  claim if succeeds {
+    (any saved_state.Database<State>.state(_) returned saved { saved.taught.has(template) })
+      or ((any State.teach(changed, _) returned _ { changed.taught.has(template) })
+        and saved_state.Database.change returned _)
+  }
+
+  if not database.state().taught.would_add(template) { return Confirmed { taught: template } }
+
+  _room = memory.room_for(template.size, memory.percent_for_operators)
+  database.change(rules.no_caller(), (state, tx) => {
+    claim if succeeds { state.taught.has(template) }
+
+    tx.allow_when_full()
+    state.teach(template)
+  })
+
+  Confirmed { taught: template }
+}
+
+fn forget(_by: Operator, template: Pattern) -> Forgotten {
+  // It's only confirmed if it wasn't taught on disk, or after a change that was then saved.
+  claim if succeeds { result.forgotten == template }
+  claim if succeeds {
+    (any saved_state.Database<State>.state(_) returned saved { not saved.taught.has(template) })
+      or ((any State.forget(changed, _) returned _ { not changed.taught.has(template) })
+        and saved_state.Database.change returned _)
+  }
+
+  if not database.state().taught.has(template) { return Forgotten { forgotten: template } }
+
+  _room = memory.room_for(template.size, memory.percent_for_operators)
+  database.change(rules.no_caller(), (state, tx) => {
+    claim not state.taught.has(template)
+
+    tx.allow_when_full()
+    state.forget(template)
+  })
+
+  Forgotten { forgotten: template }
+}
+
+fn list(_by: Operator, after: Text?) -> Templates {
+  Templates { templates: database.state().taught.page(after) }
 }

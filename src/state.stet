@@ -6,7 +6,9 @@ import sha256
 import server/saved_state
 import server/store
 import ./notation
+import ./pattern { Pattern }
 import ./pins { Pins }
+import ./taught { Taught }
 import ./template { Difference, Slot, Template, refusal_is_final, widening_keeps_messages }
 import ./words { Piece }
 
@@ -85,6 +87,7 @@ pub type State {
   // A group's key is its number. None is ever removed, so no number comes up twice.
   groups: store.Table<Int, Group, store.InMemory, GroupIndexes> = store.Table(),
   pub readonly pins: Pins = Pins(),
+  pub readonly taught: Taught = Taught(),
 }
 
 pub State is store.Tables
@@ -228,6 +231,10 @@ pub fn State.pin(edit self, word: pins.Word) {
 
   @pins.add(word)
 }
+
+pub fn State.teach(edit self, template: Pattern) { @taught.add(template) }
+
+pub fn State.forget(edit self, template: Pattern) { @taught.remove(template) }
 
 pub data Crowded {}
 
