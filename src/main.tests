@@ -723,6 +723,107 @@ test "whatever fails, the last teaching or forgetting is kept if it was confirme
   })
 }
 
+// ## Reports that match a taught template
+
+fn grouped(group: Int, template: Str, values: List<Text> = []) -> Grouped {
+  Grouped { group, template, values }
+}
+
+test "a taught blank holds any text, and each list of frames has its own group" {
+  with_server(() => {
+    teach(`bad payload {}`)
+    for payload in [`{"a": 1}`, "[1, 2, 3]", ""] {
+      expect answer_to("bad payload {payload}") == grouped(1, `bad payload {}`, [payload])
+    }
+
+    expect answer_to("bad payload") == grouped(2, "bad payload")
+    expect answer_to("bad payload x", ["g"]).group == 3
+    expect answer_to("bad payload x", []).group == 4
+  })
+}
+
+test "forgetting brings back the learned numbers, and teaching again brings back its own" {
+  with_server(() => {
+    messages = ["no items [1]", "no items [1, 2]", "no items [7, 8, 9]"]
+    expect answer_to(messages[0]).group == 1 and answer_to(messages[1]).group == 2
+
+    teach(`no items [{}]`)
+    for message in messages { expect answer_to(message).group == 3 }
+
+    forget(`no items [{}]`)
+    power_loss()
+    start([])
+    for at, number in [1, 2, 4] {
+      expect answer_to(messages[at]) == grouped(number, messages[at])
+    }
+
+    teach(`no items [{}]`)
+    expect answer_to("no items []").group == 3
+  })
+}
+
+test "a taught blank is cut around its pinned words, and each arrangement has its own group" {
+  with_server(() => {
+    teach(`call {} failed: {}`)
+    expect answer_to("call db failed: read timeout (5 s)").group == 1
+    for word in ["timeout", "failed"] { expect field(pin(word), "pinned") == word }
+
+    expect answer_to("call db failed: read timeout (5 s)")
+      == grouped(2, `call {} failed: {}timeout{}`, ["db", "read ", " (5 s)"])
+    expect answer_to("call the cache failed: timeout")
+      == grouped(2, `call {} failed: timeout`, ["the cache"])
+    expect answer_to("call timeout failed: no route")
+      == grouped(3, `call timeout failed: {}`, ["no route"])
+    expect answer_to("call db failed: timeout, timeout")
+      == grouped(4, `call {} failed: timeout{}timeout`, ["db", ", "])
+    expect answer_to("call db failed: timeouts")
+      == grouped(1, `call {} failed: {}`, ["db", "timeouts"])
+  })
+}
+
+test "the most fixed text wins, then byte order, and a blank takes as little as it can" {
+  with_server(() => {
+    teach(`copy {} to {}`)
+    expect answer_to("copy a to b to c") == grouped(1, `copy {} to {}`, ["a", "b to c"])
+
+    teach(`copy {} to disk {}`)
+    expect answer_to("copy a to b to disk 2") == grouped(2, `copy {} to disk {}`, ["a to b", "2"])
+
+    teach(`{} up`)
+    teach(`up {}`)
+    expect answer_to("up and up") == grouped(3, `up {}`, ["and up"])
+  })
+}
+
+test "a taught blank can't split a word, and may stand between braces" {
+  with_server(() => {
+    teach(`用户{}不存在`)
+    expect answer_to("用户ann lee不存在") == grouped(1, `用户{}不存在`, ["ann lee"])
+    expect answer_to("用户张三不存在") == grouped(2, "用户张三不存在")
+
+    teach(`bad {{{}}}`)
+    expect answer_to(`bad {a: {b}}`) == grouped(3, `bad {{{}}}`, [`a: {b}`])
+  })
+}
+
+test "teaching gives a crowded message a number, and a template may have a hundred blanks" {
+  set_time_limit(120s)
+  with_server(() => {
+    for n in 1..=1_000 { expect group_of("{n} ORA-00942") == n }
+    expect field(report("1001 ORA-00942"), "error") == "crowded"
+
+    teach(`{} ORA-00942`)
+    expect answer_to("1001 ORA-00942", []) == grouped(1_001, `{} ORA-00942`, ["1001"])
+
+    template = "x" + ` {} a`.repeat(100) + ` {} b`
+    teach(template)
+    message = "x" + " a".repeat(4_000)
+    expect answer_to(message) == grouped(1_002, message)
+    expect answer_to(message + " b")
+      == grouped(1_003, template, List<Text>.filled(100, "a") + ["a" + " a".repeat(3_799)])
+  })
+}
+
 // ## Data that an earlier build saved
 //
 // Earlier builds wrote these files, and gave these answers. If a change fails these tests, it

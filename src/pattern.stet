@@ -1,5 +1,6 @@
 // A pattern is a template as an operator writes it. Its blanks hold any text, and it never widens.
-import ./notation
+import ./notation { Written }
+import ./pins { Pins }
 import ./words { Piece }
 
 const max_pattern_size = 1_024
@@ -72,4 +73,44 @@ fn find_part(part: Str, earliest: Int, message: Str, can_cut: [Bool]) -> Int? {
 
 fn stands_at(part: Str, at: Int, message: Str, can_cut: [Bool]) -> Bool {
   can_cut[at] and message.bytes[at..].starts_with(part) and can_cut[at + part.size]
+}
+
+// ## Pinned words in blanks
+
+pub data PinnedWord { blank: Int, word: Text }
+
+pub fn Match.pinned_words(self, pins: Pins) -> List<PinnedWord> {
+  var found = List<PinnedWord>()
+  for blank, pieces in @blanks {
+    for piece in pieces {
+      if pins.has(piece.text) { found.push(PinnedWord { blank, word: piece.text }) }
+    }
+  }
+
+  found
+}
+
+// Returns the template that a client is sent, and its values.
+pub fn Match.write(self, pins: Pins) -> Written {
+  var written = Written {}
+  written.add_text(@fixed[0])
+  for at, pieces in @blanks {
+    write_blank(edit written, pieces, pins)
+    written.add_text(@fixed[at + 1])
+  }
+
+  written
+}
+
+// Pinned words become fixed text, and each stretch around them is a blank unless it's empty.
+fn write_blank(edit written: Written, pieces: [Piece], pins: Pins) {
+  var start = 0
+  for at, piece in pieces {
+    if not pins.has(piece.text) { continue }
+    if start < at { written.add_blank(words.join(pieces[start..at])) }
+    written.add_text(piece.text)
+    start = at + 1
+  }
+
+  if start < pieces.size or pieces.is_empty() { written.add_blank(words.join(pieces[start..])) }
 }

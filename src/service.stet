@@ -8,7 +8,7 @@ import ./operator { Operator, Token }
 import ./pattern { Pattern }
 import ./pins
 import ./protocol { Confirmed, Forgotten, Pinned, Refusal, Report, Templates }
-import ./state { database, Crowded, Grouped, Sighting, State }
+import ./state { database, Crowded, Grouped, Sighting, State, TemplateCrowded }
 import ./taught
 
 // Returns none for a datagram that gets no reply.
@@ -104,6 +104,10 @@ pub fn respond(datagram: [u8], token: Token) -> Text? {
       Crowded(_) => protocol.reply(id, Refusal {
         error: :crowded,
         detail: "too many groups have these frames and this punctuation",
+      })
+      TemplateCrowded(_) => protocol.reply(id, Refusal {
+        error: :crowded,
+        detail: "too many groups have these frames and this template",
       })
       taught.TooMany(_) =>
         protocol.reply(id, Refusal { error: :crowded, detail: "too many templates are taught" })

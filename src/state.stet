@@ -1,12 +1,12 @@
 // What the server has learned, and the rules that every change to it has to follow.
-part state_laws
+part state_laws, taught_groups
 
 import json { Json }
 import sha256
 import server/saved_state
 import server/store
 import ./notation
-import ./pattern { Pattern }
+import ./pattern { Match, Pattern, PinnedWord }
 import ./pins { Pins }
 import ./taught { Taught }
 import ./template { Difference, Slot, Template, refusal_is_final, widening_keeps_messages }
@@ -84,8 +84,10 @@ fn Group.grew_from(self, earlier: Group) -> Bool {
 }
 
 pub type State {
-  // A group's key is its number. None is ever removed, so no number comes up twice.
+  // A group's key is its number, from one series for both tables. None is ever removed, so no
+  // number comes up twice.
   groups: store.Table<Int, Group, store.InMemory, GroupIndexes> = store.Table(),
+  taught_groups: store.Table<Int, TaughtGroup, store.InMemory, TaughtGroupIndexes> = store.Table(),
   pub readonly pins: Pins = Pins(),
   pub readonly taught: Taught = Taught(),
 }
@@ -102,6 +104,9 @@ pub State is saved_state.Stored {
 
     kept_groups = tx.keeps_rule("a number stays with its failure", groups_last)
     proved require kept_groups
+    taught_groups_last = after.taught_groups.all_old_rows(before.taught_groups, _ => false)
+    kept_taught_groups = tx.keeps_rule("a taught group never changes", taught_groups_last)
+    proved require kept_taught_groups
     kept_pins = tx.keeps_rule("a pinned word stays pinned", after.pins.keeps_all(before.pins))
     proved require kept_pins
 
@@ -151,6 +156,18 @@ fn State.oldest_accepting(self, sighting: Sighting) -> (Int, Group)? {
 
 // Returns what `learn` would, or none if there's something to learn.
 pub fn State.recognize(self, sighting: Sighting) -> Grouped? {
+  found = @taught.best_match(sighting.pieces) else return @recognize_untaught(sighting)
+  @recognize_taught(found, sighting.frames)
+}
+
+// Puts the sighting in a group of the best taught template that it matches, or else in a learned
+// one.
+pub fn State.learn(edit self, sighting: Sighting) -> Grouped {
+  found = @taught.best_match(sighting.pieces) else return @learn_untaught(sighting)
+  @learn_taught(found, sighting.frames)
+}
+
+fn State.recognize_untaught(self, sighting: Sighting) -> Grouped? {
   claim if succeeds and result is some(known) { @backs(known, sighting) }
   claim every number: Int {
     if @files_under(number, sighting) { succeeds and result?.group == number }
@@ -166,7 +183,7 @@ pub fn State.recognize(self, sighting: Sighting) -> Grouped? {
 }
 
 // Puts the sighting in a group, widening that group's template or starting a new one as needed.
-pub fn State.learn(edit self, sighting: Sighting) -> Grouped {
+fn State.learn_untaught(edit self, sighting: Sighting) -> Grouped {
   claim if succeeds { @backs(result, sighting) }
   claim identical(@pins, old @pins)
 
@@ -245,7 +262,7 @@ fn Group.stored_size(self) -> Size {
   )
 }
 
-// The most that a group takes if it starts from this sighting.
+// The most that a group takes if it starts from this sighting, apart from a taught template.
 pub fn Sighting.stored_size(self) -> Size {
   size_of_frames(@frames) + @pieces.sum(piece => overhead_per_text + piece.text.size)
 }
@@ -313,9 +330,8 @@ fn State.next_number(self) -> Int {
     if @groups.row(used) is not none { used < result }
   }
 
-  var newest_first = @groups.all().reversed()
-  newest = newest_first.next() else return 1
-  newest.key() + 1
+  var learned = @groups.all().reversed(), taught = @taught_groups.all().reversed()
+  1 + max(learned.next()?.key() else 0, taught.next()?.key() else 0)
 }
 
 fn State.differences(self, sighting: Sighting) -> List<Difference> {

@@ -1,0 +1,55 @@
+// The groups of taught templates. They outlast forgetting, so that teaching again brings them back.
+part of state
+
+// All that a group's messages have in common. Its shape is a hash of its template and its frames.
+data TaughtGroup { shape: Shape, pinned: List<PinnedWord>, template: Text, frames: List<Text> }
+
+data TaughtGroupIndexes { shape: store.Index<Shape> }
+
+TaughtGroupIndexes is store.Indexes<Int, TaughtGroup> {
+  fn add_keys(edit self, _number: Int, group: TaughtGroup) {
+    @shape.add_amount(group.shape, group.stored_size())
+  }
+}
+
+fn TaughtGroup.new(found: Match, frames: List<Text>, pins: Pins) -> TaughtGroup {
+  shape = shape_of(frames + [found.pattern], [])
+  TaughtGroup { shape, pinned: found.pinned_words(pins), template: found.pattern, frames }
+}
+
+// Roughly how many bytes it takes.
+fn TaughtGroup.stored_size(self) -> Size {
+  size_of_frames(@frames)
+    + (overhead_per_text + @template.size)
+    + @pinned.sum(each => overhead_per_text + each.word.size)
+}
+
+pub data TemplateCrowded {}
+
+// Returns the group's number, or none if it has yet to start. It fails if there's no room for that.
+fn State.number_of(self, group: TaughtGroup) -> Int? {
+  for row in @taught_groups.all_with_key(it => it.shape, group.shape) {
+    if row.read(saved => saved == group) { return row.key() }
+  }
+
+  groups = @taught_groups.count_by(it => it.shape, group.shape) + 1
+  bytes = @taught_groups.sum_by(it => it.shape, group.shape) + group.stored_size()
+  if groups > max_groups_per_shape or bytes > max_bytes_per_shape { fail TemplateCrowded {} }
+  none
+}
+
+fn State.recognize_taught(self, found: Match, frames: List<Text>) -> Grouped? {
+  Grouped.of_match(try @number_of(TaughtGroup(found, frames, @pins)), found, @pins)
+}
+
+fn State.learn_taught(edit self, found: Match, frames: List<Text>) -> Grouped {
+  if @recognize_taught(found, frames) is some(known) { return known }
+  number = @next_number()
+  @taught_groups.insert(number, TaughtGroup(found, frames, @pins))
+  Grouped.of_match(number, found, @pins)
+}
+
+fn Grouped.of_match(number: Int, found: Match, pins: Pins) -> Grouped {
+  written = found.write(pins)
+  Grouped { group: number, template: written.template, values: written.values }
+}
