@@ -9,6 +9,7 @@ import ./client { fill }
 import ./model { name }
 import ./protocol
 import ./state { Grouped }
+import ./taught_model
 
 with scenarios
 
@@ -821,6 +822,34 @@ test "teaching gives a crowded message a number, and a template may have a hundr
     expect answer_to(message) == grouped(1_002, message)
     expect answer_to(message + " b")
       == grouped(1_003, template, List<Text>.filled(100, "a") + ["a" + " a".repeat(3_799)])
+  })
+}
+
+test "teaching agrees with a model of README.md's rules, across power failures" (seed: u64) {
+  with_server(() => {
+    var expected = taught_model.Model()
+    for step in taught_model.steps(seed, 40) {
+      match step {
+        :report(message, frames) =>
+          expect answer_to(message, frames) == expected.answer(message, frames)
+        :teach(template) => {
+          teach(template)
+          expected.teach(template)
+        }
+        :forget(template) => {
+          forget(template)
+          expected.forget(template)
+        }
+        :pin(word) => {
+          expect field(pin(word), "pinned") == word
+          expected.pin(word)
+        }
+        :restart => {
+          power_loss()
+          start([])
+        }
+      }
+    }
   })
 }
 

@@ -1,6 +1,7 @@
 import random
 import ./client
 import ./model { name }
+import ./taught_model
 
 // There are few words and gaps, so that generated messages are often alike.
 table Word | text: Str {
@@ -318,10 +319,121 @@ test "a shape is crowded just when its groups would pass 4 MB, whatever their si
   expect refusals > 0
 }
 
-// Returns whether the rules allow this edit of a State that has one group and one pin.
+// ## Taught templates
+
+test "teaching, forgetting and pinning agree with a model of README.md's rules" {
+  set_time_limit(120s)
+  for seed in 0..500 {
+    var state = State {}, expected = taught_model.Model()
+    for step in taught_model.steps(u64(seed), 60) {
+      match step {
+        :report(message, frames) => {
+          answer = state.learn(Sighting(message, frames))
+          expect answer == expected.answer(message, frames)
+          expect state.recognize(Sighting(message, frames)) == answer
+        }
+        :teach(template) => {
+          state.teach(template)
+          expected.teach(template)
+        }
+        :forget(template) => {
+          state.forget(template)
+          expected.forget(template)
+        }
+        :pin(word) => {
+          state.pin(word)
+          expected.pin(word)
+        }
+        :restart => {}
+      }
+    }
+  }
+}
+
+// This doesn't use the model's answers, in case it shares a misreading with the server.
+test "whatever is taught, answers are exact, pins hold and earlier numbers come back" (seed: u64) {
+  var state = State {}, pinned = Set<Text>(), taught = Set<Text>()
+  var numbers = Map<(Text, List<Text>, List<Text>, Int), Int>()
+  var failures = Map<(Int, Int), (List<Text>, List<Text>)>()
+  for step in taught_model.steps(seed, 200) {
+    match step {
+      :report(message, frames) => {
+        answer = state.learn(Sighting(message, frames))
+        expect client.fill(answer.template, answer.values) == message
+        for value in answer.values {
+          expect not words.split(value).any(piece => pinned.has(piece.text))
+        }
+
+        occasion = (message, frames, taught.keys().sorted(), pinned.size)
+        expect numbers.get_or_insert(occasion, answer.group) == answer.group
+
+        failure =
+          (frames, words.split(message).map(piece => piece.text).filter(it => pinned.has(it)))
+        expect failures.get_or_insert((answer.group, pinned.size), failure) == failure
+      }
+      :teach(template) => {
+        state.teach(template)
+        taught.add(template)
+      }
+      :forget(template) => {
+        state.forget(template)
+        taught.swap_remove(template)
+      }
+      :pin(word) => {
+        state.pin(word)
+        pinned.add(word)
+      }
+      :restart => {}
+    }
+  }
+}
+
+test "a taught template has room for 2,000 groups with each list of frames" {
+  var state = State {}
+  for template in [`got {}`, `lost {}`] { state.teach(template) }
+  for n in 1..=2_001 { state.pin(name(n)) }
+  for n in 1..=2_000 { expect state.number_for("got {name(n)}") == n }
+
+  expect state.recognize(Sighting("got {name(2_001)}", [])) fails TemplateCrowded {}
+  expect state.number_for("got {name(2_001)}") fails TemplateCrowded {}
+  expect state.number_for("got a new {name(2_000)}") == 2_000
+  expect state.learn(Sighting("got {name(2_001)}", ["f"])).group == 2_001
+  expect state.number_for("lost {name(2_001)}") == 2_002
+
+  state.forget(`got {}`)
+  expect state.number_for("got {name(2_001)}") == 2_003
+}
+
+test "a taught template is crowded just when its groups would pass 4 MB" {
+  var state = State {}, rng = random.new(1), used = 0, refusals = 0
+  frames = each<List<Text>>([], List.filled(100, "f".repeat(100)))
+  state.teach(`got {}`)
+  for n in 1..=1_200 {
+    word = name(n).pad_end(1_000, 'x')
+    state.pin(word)
+    held = List<Text>.filled(1 + rng.below(8), word)
+    sighting = Sighting("got " + held.join(" "), frames)
+    size = (frames + [`got {}`] + held).sum(text => text.size + 16)
+    if used + size <= 4_000_000 {
+      expect state.learn(sighting) succeeds
+      used += size
+    } else {
+      expect state.learn(sighting) fails TemplateCrowded {}
+      refusals += 1
+    }
+  }
+
+  expect refusals > 0
+}
+
+// ## The rules on every change
+
+// Returns whether the rules allow this edit of a State that has a pin, and one group of each kind.
 fn is_allowed(make_edit: fn(edit State)) -> Bool {
   var before = State {}
   _ = before.number_for("disk 1 is full")
+  before.teach(`got {}`)
+  _ = before.number_for("got 1")
   before.pin("denied")
 
   var after = copy before, tx = saved_state.fake_tx("", Moment.epoch())
@@ -348,4 +460,13 @@ test "a group may widen, but can't be removed or given to another failure" {
 test "a pin may be added, but can't be removed" {
   expect is_allowed(state => state.pin("404"))
   expect not is_allowed(state => { state.pins = Pins() })
+}
+
+test "a taught group may be added and its template forgotten, but it can't be changed or removed" {
+  expect is_allowed(state => { _ = state.number_for("got denied") })
+  expect is_allowed(state => state.forget(`got {}`))
+  expect not is_allowed(state => state.taught_groups.remove(2))
+  expect not is_allowed(state => {
+    _ = state.taught_groups.update(2, group => group.frames.push("f"))
+  })
 }

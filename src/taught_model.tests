@@ -1,6 +1,9 @@
 // A slow model of README.md's rules for taught templates. It tries every filling of every template.
-// It takes the server's word for what a message's words are, since words.tests has a model of that.
+// It takes the server's word for what a message's words are, and for how it would group the other
+// messages with nothing taught, since those have models of their own.
 import random
+import ./pattern { Pattern }
+import ./state { Grouped, Sighting, State }
 import ./words
 
 // A range of a message's bytes.
@@ -62,6 +65,77 @@ pub fn blanks_of(template: Str, message: Str) -> List<Span>? {
   blanks_from(0, template, message, edges(message))
 }
 
+// ## Grouping
+
+type Failure = learned(Int) | taught(Text, List<Text>, List<List<Text>>)
+
+pub type Model {
+  templates: Set<Text> = Set(),
+  pinned: Set<Text> = Set(),
+  untaught: State = State(),
+  failures: List<Failure> = [],  // These are in the order of their numbers.
+}
+
+pub fn Model.new() -> Model { Model {} }
+pub fn Model.teach(edit self, template: Str) { @templates.add(template) }
+pub fn Model.forget(edit self, template: Str) { @templates.retain(each => each != template) }
+
+pub fn Model.pin(edit self, word: Str) {
+  @pinned.add(word)
+  @untaught.pin(word)
+}
+
+fn Model.number_of(edit self, failure: Failure) -> Int {
+  @failures.push_unique(failure)
+  1 + (@failures.find(failure) else panic("it was just added"))
+}
+
+// Returns the winning template, and its blanks.
+fn Model.winner(self, message: Str) -> (Text, List<Span>)? {
+  var best: (Text, List<Span>)? = none, least_in_blanks = message.size + 1
+  for template in @templates.keys().sorted() {
+    blanks = blanks_of(template, message) else continue
+    in_blanks = blanks.sum(blank => blank.end - blank.start)
+    if in_blanks < least_in_blanks {
+      best = (template, blanks)
+      least_in_blanks = in_blanks
+    }
+  }
+
+  best
+}
+
+pub fn Model.answer(edit self, message: Str, frames: List<Text>) -> Grouped {
+  (template, blanks) = @winner(message) else {
+    learned = @untaught.learn(Sighting(message, frames))
+    return Grouped { ..learned, group: @number_of(:learned(learned.group)) }
+  }
+
+  var arrangement = List<List<Text>>(), stretches = List<Span>()
+  for blank in blanks {
+    held = word_spans(message).filter(word => {
+      blank.start <= word.start < blank.end and @pinned.has(message[word.start..word.end])
+    })
+
+    arrangement.push(held.map(word => copy message[word.start..word.end]))
+    for at in 0..=held.size {
+      start = held.get(at - 1)?.end else blank.start
+      end = held.get(at)?.start else blank.end
+      if start < end or held.is_empty() { stretches.push(Span { start, end }) }
+    }
+  }
+
+  fixed = List.filled_by(stretches.size + 1, at => {
+    copy message[(stretches.get(at - 1)?.end else 0)..(stretches.get(at)?.start else message.size)]
+  })
+
+  Grouped {
+    group: @number_of(:taught(template, frames, arrangement)),
+    template: template_of(fixed),
+    values: stretches.map(stretch => copy message[stretch.start..stretch.end]),
+  }
+}
+
 // ## Drawing cases
 
 // These run together into words, signs, quotes and terminal codes, finished or not.
@@ -116,4 +190,40 @@ pub fn drawn_message(edit rng: random.Rng, parts: [Text]) -> Text {
   }
 
   message
+}
+
+pub type Step = report(Text, List<Text>) | teach(Text) | forget(Text) | pin(Text) | restart
+
+// Each template has a part in common with the first, so that a message often matches several.
+fn drawn_faults(edit rng: random.Rng) -> List<List<Text>> {
+  var faults = List<List<Text>>()
+  while faults.size < 4 {
+    var parts = drawn_parts(edit rng)
+    if faults.first() is some(first) { parts[rng.below(2)] = first[rng.below(first.size)] }
+    if Pattern.of(template_of(parts)) is not none { faults.push(parts) }
+  }
+
+  faults
+}
+
+// Half of the reports have been sent before, perhaps with other templates and pins.
+pub fn steps(seed: u64, count: Int) -> List<Step> {
+  var rng = random.new(seed), reports = List<Step>()
+  faults = drawn_faults(edit rng)
+  List.filled_by(count, _ => {
+    parts = faults[rng.below(faults.size)]
+    match rng.below(20) {
+      0..=3 => return Step.teach(template_of(parts))
+      4 | 5 => return Step.forget(template_of(parts))
+      6 => return Step.pin(["a", "b", "5", "用", "-5"][rng.below(5)])
+      7 => return Step.restart
+      8..=13 => if rng.choice(reports) is some(earlier) { return earlier }
+      else => {}
+    }
+
+    message =
+      drawn_message(edit rng, parts) + drawn_message(edit rng, faults[0]).repeat(rng.below(2))
+    reports.push(Step.report(message, List<Text>.filled(rng.below(2), "f")))
+    reports[reports.size - 1]
+  })
 }
