@@ -345,8 +345,12 @@ test "the token is never logged or saved, even if its request fails" {
     expect field(pin("declined"), "pinned") == "declined"
     expect field(pin("two words"), "error") == "bad_request"
     expect field(pin("denied", "{token}-mistyped"), "error") == "forbidden"
+    teach(`a {}`)
+    expect field(send(about("teach", "no blank")), "error") == "bad_request"
+    expect templates() == [`a {}`]
     set_disk_fault(:full)
     expect field(pin("denied"), "error") == "unavailable"
+    expect field(send(about("forget", `a {}`)), "error") == "unavailable"
 
     expect since.was_logged("can't save a change") and count_writes_containing("declined") > 0
     expect since.places_reached(token) == [] and count_writes_containing(token) == 0
@@ -444,6 +448,7 @@ fn each_save() -> (Text, Text) {
     (`{"op":"report","message":"disk is full"}`, `"template":"disk is full","values":[]}`),
     (`{"op":"report","message":"status 502"}`, `"template":"status {}","values":["502"]}`),
     (`{"op":"pin","word":"404","token":"` + token + `"}`, `{"pinned":"404"}`),
+    (about("teach", `a {}`), `{"taught":"a {}"}`),
   )
 }
 
@@ -853,6 +858,77 @@ test "teaching agrees with a model of README.md's rules, across power failures" 
   })
 }
 
+test "a taught template that's full is crowded, and its known groups are still answered" {
+  with_server(() => {
+    teach(`got {}`)
+    frames = List<Text>.filled(100, "f".repeat(630))
+    expect field(pin("a"), "pinned") == "a"
+    for n in 1..=61 { expect answer_to("got" + " a".repeat(n), frames).group == n }
+
+    expect field(report_from(frames, "got" + " a".repeat(62)), "error") == "crowded"
+    expect answer_to("got just a word", frames).group == 1
+  })
+}
+
+test "with a full disk, a known taught group takes new messages, and a new one gets no number" {
+  with_server(() => {
+    teach(`bad payload {}`)
+    expect answer_to("bad payload [1]").group == 1
+    set_disk_fault(:full)
+    expect field(report_from(["g"], "bad payload [1]"), "error") == "unavailable"
+    expect answer_to("bad payload 2, 3") == grouped(1, `bad payload {}`, ["2, 3"])
+
+    set_disk_fault(:ok)
+    expect answer_to("bad payload [1]", ["g"]).group == 2
+  })
+}
+
+test "clients that report at once agree on one number for a taught group" {
+  with_server(() => {
+    teach(`got {}`)
+    messages = ["got [1]", "bad password", "got two words"]
+    numbers = simulate(only: [], () => tasks.map(messages, message => group_of(message, message)))
+    expect numbers == [1, 2, 1] or numbers == [2, 1, 2]
+  })
+}
+
+test "teaching and forgetting hold from their reply on, whatever was reported at the same time" {
+  with_server(() => {
+    op = each("teach", "forget")
+    if op == "forget" { teach(`got {}`) }
+    (racer, later) = simulate(
+      only: [],
+      () => tasks.all(
+        () => json.decode<Grouped>(report("got [1]", "racer")),
+        () => {
+          if op == "teach" { teach(`got {}`) } else { forget(`got {}`) }
+          answer_to("got [1]", [])
+        },
+      ),
+    )
+
+    expect later.template == if op == "teach" { `got {}` } else { "got [1]" }
+    expect racer.group == 1
+    expect later.group == if racer.template == later.template { 1 } else { 2 }
+  })
+}
+
+test "whatever fails, a taught group's number stays with it, even while it's forgotten" {
+  with_server(() => {
+    teach(`got {}`)
+    given = simulate(() => group_of("got [1]", "first"))
+    forget(`got {}`)
+    learned = group_of("got [1]") else panic("the server didn't recover")
+
+    power_loss()
+    start([])
+    teach(`got {}`)
+    number = group_of("got [1]") else panic("the server didn't recover")
+    expect number != learned
+    expect given is none or given == number
+  })
+}
+
 // ## Data that an earlier build saved
 //
 // Earlier builds wrote these files, and gave these answers. If a change fails these tests, it
@@ -910,6 +986,18 @@ test "the first release's pins still hold, and its groups still widen" {
       == `{"group":40,"template":"order 404 got status 500","values":[]}`
     expect report_from(["charge"], "order 20 got status 404")
       == `{"group":9,"template":"order {} got status 404","values":["20"]}`
+  })
+}
+
+test "teaching takes the first release's messages only until it's forgotten, and minds its pins" {
+  with_server(files: first_release, () => {
+    messages = ["order 18 got status 502", "order 19 got status 404"]
+    teach(`order {}`)
+    expect messages.map(message => answer_to(message, ["charge"]).group) == [40, 41]
+    expect group_of("never seen before") == 42
+
+    forget(`order {}`)
+    expect messages.map(message => answer_to(message, ["charge"]).group) == [8, 9]
   })
 }
 
