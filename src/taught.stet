@@ -11,7 +11,7 @@ const page_size = 10
 
 // A message can only match a template if it has all of its words. So each template is filed under
 // one of them, its cue, and a report needn't be compared with the rest.
-data Lesson { cue: Text, fixed_size: Size }
+data Lesson { cue: Text, words: List<Text>, fixed_size: Size }
 
 data LessonIndexes { cue: store.Index<Text> }
 
@@ -45,10 +45,10 @@ pub fn Taught.add(edit self, template: Pattern) {
 // Any word would do as the cue. The least used one keeps similar templates from sharing it.
 fn Taught.new_lesson(self, template: Pattern) -> Lesson {
   parts = notation.fixed_parts(template) else panic("a pattern has no stray brace")
-  choices = pattern.fixed_words(template) else panic("a pattern's blanks are whole words")
-  cue = choices.min_by(word => (@lessons.count_by(it => it.cue, word), -word.size))
+  fixed_words = pattern.fixed_words(template) else panic("a pattern's blanks are whole words")
+  cue = fixed_words.min_by(word => (@lessons.count_by(it => it.cue, word), -word.size))
     else panic("a pattern has a word")
-  Lesson { cue, fixed_size: parts.sum(part => part.size) }
+  Lesson { cue, words: Set.of(fixed_words).keys(), fixed_size: parts.sum(part => part.size) }
 }
 
 pub fn Taught.remove(edit self, template: Pattern) { @lessons.remove(template) }
@@ -72,13 +72,19 @@ pub fn Taught.best_match(self, pieces: [Piece]) -> Match? {
 // A template's place in the order in which they're tried.
 type Rank = (Int, Text)
 
-// Returns the templates whose cues are in the message.
+// Returns the templates whose words are all in the message.
 fn Taught.candidates(self, pieces: [Piece]) -> List<Rank> {
-  var found = List<Rank>(), seen = Set<Text>()
+  var present = Set<Text>()
   for piece in pieces {
-    if piece.kind is :gap or not seen.add(piece.text) { continue }
-    for row in @lessons.all_with_key(it => it.cue, piece.text) {
-      found.push((-row.value().fixed_size, row.key()))
+    if piece.kind is not :gap { present.add(piece.text) }
+  }
+
+  var found = List<Rank>()
+  for cue in present {
+    for row in @lessons.all_with_key(it => it.cue, cue) {
+      if row.read(lesson => lesson.words.all(word => present.has(word))) {
+        found.push((-row.value().fixed_size, row.key()))
+      }
     }
   }
 

@@ -34,6 +34,7 @@ test "a report is compared with few templates, even if they all have some of its
   }
 
   pieces = words.split("api: connection to db7 failed with connection refused")
-  expect taught.candidates(pieces).size <= 5
+  expect pieces.sum(piece => taught.lessons.count_by(it => it.cue, piece.text)) <= 6
+  expect taught.candidates(pieces).size == 1
   expect taught.best_match(pieces)?.pattern == `{}: connection to db7 failed with {}`
 }
