@@ -28,6 +28,6 @@
 - An invalid word or template is `bad_request` even if the token is wrong too.
 - Toward a taught template's 4 MB, each group counts its frames, the template and the pinned words in its blanks, with 16 bytes more for each. The rest of the message isn't saved. Groups that a later pin has emptied still count.
 - Forgetting a template makes room among the 500, but its groups stay on disk and in memory.
-- While the disk or memory is full, a message that needs no new group and no widening is still answered. Memory counts as full 6 MB short of 70% of its limit, to leave room for that. Changes that are waiting for the disk count too, so a flood can get `unavailable` sooner.
-- An operator can still pin, teach and forget then, until memory is 6 MB short of 75% of its limit or the disk's small reserve is used up, unless the disk takes no writes at all.
+- While the disk or memory is full, a message that needs no new group and no widening is still answered. Memory counts as full 7 MB short of 70% of its limit, to leave room for that. Changes that are waiting for the disk count too, so a flood can get `unavailable` sooner.
+- An operator can still pin, teach and forget then, until memory is 7 MB short of 75% of its limit or the disk's small reserve is used up, unless the disk takes no writes at all.
 - A request waits for its save, however slow the disk is. A shutdown answers the requests that have begun, with `unavailable` if the disk holds one up for 10 seconds.

@@ -8,8 +8,8 @@ pub const percent_for_groups = 70
 pub const percent_for_operators = 75
 
 // The store alone would fill so much memory that a large report went unanswered. That takes up to
-// 2 MB, and under a small limit the program's code takes up to 4 MB more.
-const memory_for_answering = 6 << 20
+// 2 MB, and under a small limit the program's code takes up to 5 MB more.
+const memory_for_answering = 7 << 20
 const page_size = 4_096
 
 // A change takes about this many times its size, counting the request that waits for it.

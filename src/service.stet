@@ -83,10 +83,10 @@ pub fn respond(datagram: [u8], token: Token) -> Text? {
     any protocol.reply<Pinned>(_, body) returned text { body == answer and result == text }
   }
 
-  // **Room to answer.** Nothing is saved unless memory is 6 MB short of 75% of its limit, which is
+  // **Room to answer.** Nothing is saved unless memory is 7 MB short of 75% of its limit, which is
   // where the runtime begins to stop large requests. A page has 4 KB.
   claim before saved_state.Database.change {
-    any serving.lasts_past(percent, pages) returned false { percent <= 75 and pages >= 1_536 }
+    any serving.lasts_past(percent, pages) returned false { percent <= 75 and pages >= 1_792 }
   }
 
   id = (try protocol.envelope(datagram)).id
