@@ -2,50 +2,11 @@
 //
 // It runs in an empty folder, with the program's path in PROGRAM and a free port in PORT.
 import exec
-import json { Json }
+import json
 import net
 import settings
 import tasks
-
-const token = "0123456789abcdef"
-
-data Grouped is Json { group: Int, template: Text, values: List<Text> }
-data Refusal is Json { error: Text }
-data Pinned is Json { pinned: Text }
-
-fn start_server(port: net.Port, folder: Str = "data", memory: Setting = "1G") -> exec.Child {
-  program = Env.get("PROGRAM") else panic("PROGRAM isn't set")
-  command = exec.any_program(program, ["--listen", "127.0.0.1:{port}", "--data", folder])
-  :started(server) = exec.start(command, exec.Start {
-    output: :pipe,
-    error: :inherit,
-    settings: [
-      exec.EnvVar { name: "OPERATOR_TOKEN", value: token },
-      exec.EnvVar { name: "STET_MEMORY", value: memory },
-    ],
-  }) else panic("the server didn't start")
-
-  if Exec.stream(server, :output)?.next() is none { panic("the server didn't listen") }
-  server
-}
-
-fn ask(socket: net.Socket, request: Str) -> List<u8> {
-  if Udp.write(socket, request) is not :sent { panic("a request wasn't sent") }
-  var reply = List<u8>()
-  received = tasks.limit_waits(30s, () => Udp.receive(socket, edit reply, 65_507))
-  if received is not :ok(_, _) { panic("a request got no reply") }
-  reply
-}
-
-// Its id is the longest allowed, and takes the most room that one can in JSON.
-fn report(socket: net.Socket, message: Str, frames: List<Text> = []) -> List<u8> {
-  request = json.object().put("op", "report").put("id", "\u{1}".repeat(128))
-  ask(socket, request.put("message", message).put("frames", frames).finish())
-}
-
-fn group_of(socket: net.Socket, message: Str, frames: List<Text> = []) -> Int {
-  json.decode<Grouped>(report(socket, message, frames)).group
-}
+import ./driver { Grouped, Refusal, ask, fill_with_pins, group_of, name, pin, report, start_server }
 
 fn check_one_fault(socket: net.Socket) {
   var numbers = Set<Int>()
@@ -69,40 +30,11 @@ fn check_largest_replies(socket: net.Socket) {
   }
 }
 
-// Returns a different plain word for each number.
-fn name(number: Int) -> Text {
-  "{number}".bytes.map(digit => "{Char(digit - '0' + 'a')}").join("")
-}
-
 fn check_crowding(socket: net.Socket, frames: List<Text> = []) {
   for n in 0..29 { _ = group_of(socket, name(n) + " 1".repeat(4_000), frames) }
 
   refusal = json.decode<Refusal>(report(socket, name(29) + " 1".repeat(4_000), frames))
   if refusal.error != "crowded" { panic("a full shape wasn't reported") }
-}
-
-fn ask_to_pin(socket: net.Socket, word: Str) -> List<u8> {
-  ask(socket, json.object().put("op", "pin").put("token", token).put("word", word).finish())
-}
-
-fn pin(socket: net.Socket, word: Str) {
-  if json.decode<Pinned>(ask_to_pin(socket, word)).pinned != word {
-    panic("another word was pinned")
-  }
-}
-
-// Pins one long word after another, until there's no room for another.
-fn fill_with_pins(socket: net.Socket) {
-  for n in 0..100_000 {
-    refusal = json.decode<Refusal>(ask_to_pin(socket, "{n}".pad_end(1_024, 'x'))) catch _ {
-      continue
-    }
-
-    if refusal.error != "unavailable" { panic("a full memory was reported as {refusal.error}") }
-    return
-  }
-
-  panic("pins never filled memory")
 }
 
 // Reports a message from one place after another, until there's no room for another group.
