@@ -1,0 +1,110 @@
+// Checks the built server's taught templates at their largest sizes, and with little memory.
+import exec
+import json { Json }
+import net
+import settings
+import ./driver {
+  Grouped, Refusal, ask, fill_with_pins, group_of, name, pin, report, start_server, token,
+}
+
+data Templates is Json { templates: List<Text> }
+
+// Its id takes as much room as a report's.
+fn ask_as_operator(socket: net.Socket, op: Str, field: Str, text: Str) -> List<u8> {
+  request = json.object().put("op", op).put("id", "\u{1}".repeat(128))
+  ask(socket, request.put("token", token).put(field, text).finish())
+}
+
+// `op` is "teach" or "forget".
+fn change_template(socket: net.Socket, op: Str, template: Str) {
+  reply = ask_as_operator(socket, op, "template", template)
+  confirmed = json.parse(reply).at(if op == "teach" { "taught" } else { "forgotten" }).text()
+  if confirmed != template { panic("another template was confirmed") }
+}
+
+fn check_payloads(socket: net.Socket) {
+  change_template(socket, "teach", `bad payload {}`)
+  var numbers = Set<Int>()
+  for n in 0..3_000 {
+    payload = json.object().put(name(n), List.filled(n % 50, n)).finish()
+    numbers.add(group_of(socket, "bad payload {payload}", ["parse"]))
+  }
+
+  if numbers.size != 1 { panic("a taught fault got several numbers") }
+}
+
+fn report_within_a_second(socket: net.Socket, message: Str) -> Grouped {
+  began = Clock.monotonic()
+  answer = json.decode<Grouped>(report(socket, message, ["timed"]))
+  if Clock.monotonic() - began > 1s { panic("a report took over a second") }
+  answer
+}
+
+// A search that went back to try other fillings would never finish.
+fn check_many_blanks(socket: net.Socket) {
+  change_template(socket, "teach", "x" + ` {} a`.repeat(100) + ` {} b`)
+  message = "x" + " a".repeat(4_000)
+  if report_within_a_second(socket, message).values.size != 0 { panic("a message matched") }
+  if report_within_a_second(socket, message + " b").values.size != 101 {
+    panic("a message didn't match")
+  }
+}
+
+// There are 500 templates of the largest size, and the largest message nearly matches each of them
+// at every offset. The replies take as much room in JSON as they can.
+fn check_largest_templates(socket: net.Socket, port: net.Port) {
+  server = start_server(port, "taught", "32M")
+  templates = List.filled_by(500, n => {
+    (`\ {}` + "\u{1}".repeat(500 + n) + "\u{2}" + `{}`).pad_end(1_024, '\u{1}')
+  })
+
+  for template in templates { change_template(socket, "teach", template) }
+  listed = json.decode<Templates>(ask_as_operator(socket, "templates", "after", "")).templates
+  if listed != templates.sorted()[..10] { panic("the largest list was wrong") }
+  if group_of(socket, `\ ` + "\u{1}".repeat(8_190)) != 1 { panic("a large message got no number") }
+
+  change_template(socket, "forget", templates[0])
+  change_template(socket, "teach", "x\u{1}" + `{}`)
+  pin(socket, `\`)
+  reply = json.decode<Grouped>(report(socket, "x\u{1}" + "\\\u{1}".repeat(4_095)))
+  if reply.values.size != 4_095 { panic("a large reply lost values") }
+  _ = exec.stop(server, :kill, 10s)
+}
+
+// Taught groups with many pinned words fill one template after another, and then memory.
+fn check_filling_taught_groups(socket: net.Socket, port: net.Port) {
+  server = start_server(port, "taught-groups", "32M")
+  change_template(socket, "teach", `x {}`)
+  pin(socket, "1")
+  largest = "x " + "1 ".repeat(4_095)
+  var refusals = List<Text>()
+  for place in 0..100 {
+    for count in reverse 0..=4_095 {
+      reply = report(socket, "x " + "1 ".repeat(count), ["{place}"])
+      refusals.push((json.decode<Refusal>(reply) catch _ { continue }).error)
+      break
+    }
+
+    if refusals.has("unavailable") { break }
+  }
+
+  if refusals.last() != "unavailable" { panic("taught groups never filled memory") }
+  change_template(socket, "teach", `y {}`)
+  change_template(socket, "forget", `y {}`)
+  fill_with_pins(socket)
+  if group_of(socket, largest, ["0"]) != 1 { panic("a full server forgot a taught group") }
+  _ = exec.stop(server, :kill, 10s)
+}
+
+fn main() {
+  port = settings.port("PORT") else panic("PORT isn't set")
+  :ok(socket) = Udp.connect("127.0.0.1", port) else panic("there's no socket")
+
+  server = start_server(port)
+  check_payloads(socket)
+  check_many_blanks(socket)
+  _ = exec.stop(server, :kill, 10s)
+
+  check_largest_templates(socket, port)
+  check_filling_taught_groups(socket, port)
+}
