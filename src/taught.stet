@@ -1,4 +1,6 @@
 // The templates that operators have taught.
+part taught_laws
+
 import server/store
 import ./notation
 import ./pattern { Match, Pattern }
@@ -61,8 +63,13 @@ pub fn Taught.page(self, after: Text?) -> List<Text> {
 // Of the templates that match, the one with the most fixed text wins, and then the first in byte
 // order.
 pub fn Taught.best_match(self, pieces: [Piece]) -> Match? {
+  claim if result is some(found) { @chooses(found, pieces) } else { @matches_none(pieces) }
+
   if @lessons.size() == 0 { return none }
-  for (_, template) in @candidates(pieces).sorted() {
+  ranked = @candidates(pieces).sorted()
+  for at, (_, template) in ranked {
+    invariant every tried in 0..at { not @matches(ranked[tried], pieces) }
+
     if pattern.match_of(template, pieces) is some(found) { return found }
   }
 
@@ -74,18 +81,49 @@ type Rank = (Int, Text)
 
 // Returns the templates whose words are all in the message.
 fn Taught.candidates(self, pieces: [Piece]) -> List<Rank> {
-  var present = Set<Text>()
-  for piece in pieces {
-    if piece.kind is not :gap { present.add(piece.text) }
-  }
+  claim every rank: Rank { result.has(rank) == @is_candidate(rank, pieces) }
 
+  present = words_in(pieces)
   var found = List<Rank>()
   for cue in present {
-    for row in @lessons.all_with_key(it => it.cue, cue) {
-      if row.read(lesson => lesson.words.all(word => present.has(word))) {
-        found.push((-row.value().fixed_size, row.key()))
-      }
+    invariant every rank: Rank {
+      found.has(rank)
+        == (@is_candidate(rank, pieces)
+          and @lessons.row(rank.1) is some(lesson)
+          and not _rest.has(lesson.cue))
     }
+
+    found.append(@filed_under(cue, present))
+  }
+
+  found
+}
+
+fn Taught.filed_under(self, cue: Text, present: Set<Text>) -> List<Rank> {
+  claim every rank: Rank { result.has(rank) == @is_filed_under(rank, cue, present) }
+
+  var found = List<Rank>()
+  for row in @lessons.all_with_key(it => it.cue, cue) {
+    invariant every rank: Rank {
+      found.has(rank) == (@is_filed_under(rank, cue, present) and not _rest.rows_left().has(rank.1))
+    }
+
+    if row.read(lesson => lesson.is_within(present)) {
+      found.push((-row.value().fixed_size, row.key()))
+    }
+  }
+
+  found
+}
+
+fn Lesson.is_within(self, present: Set<Text>) -> Bool { @words.all(word => present.has(word)) }
+
+fn words_in(pieces: [Piece]) -> Set<Text> {
+  claim every word: Text { result.has(word) == has_word(pieces, word) }
+
+  var found = Set<Text>()
+  for piece in pieces {
+    if piece.kind is not :gap { found.add(piece.text) }
   }
 
   found
