@@ -24,7 +24,7 @@ spec fn is_unpinned_run(value: Text, pieces: [Piece], pins: Pins) -> Bool {
   any start in 0..=pieces.size {
     any end in start..=pieces.size {
       value.bytes == words.joined(pieces[start..end])
-        and every at in start..end { not pins.has(pieces[at].text) }
+        and every at in start..end { not pins.lists(pieces[at].text) }
     }
   }
 }
@@ -36,9 +36,10 @@ pub spec fn Match.has_unpinned(self, values: [Text], pins: Pins) -> Bool {
   }
 }
 
-pub spec fn Match.has_in_blank(self, word: Text) -> Bool {
+// No pin is ever removed, so a word whose pin differs has been pinned since.
+pub spec fn Match.has_new_pin(self, earlier: Pins, later: Pins) -> Bool {
   any blank in @blanks {
-    any piece in blank { piece.text == word }
+    any piece in blank { later.lists(piece.text) != earlier.lists(piece.text) }
   }
 }
 
@@ -46,7 +47,7 @@ pub spec fn Match.has_in_blank(self, word: Text) -> Bool {
 spec fn pinned_among(pieces: [Piece], end: Int, blank: Size, pins: Pins) -> [PinnedWord] {
   if end <= 0 or end > pieces.size { return [] }
   (before, word) = (pinned_among(pieces, end - 1, blank, pins), pieces[end - 1].text)
-  if pins.has(word) { before + [PinnedWord { blank, word }] } else { before }
+  if pins.lists(word) { before + [PinnedWord { blank, word }] } else { before }
 }
 
 spec fn Match.pinned_in_first(self, count: Int, pins: Pins) -> [PinnedWord] {
@@ -63,7 +64,7 @@ pub spec fn Match.arrangement(self, pins: Pins) -> [PinnedWord] {
 // ## Only the words in its blanks bear on a match's arrangement
 
 proof fn same_among(pieces: [Piece], end: Int, blank: Size, a: Pins, b: Pins) {
-  require every piece in pieces { a.has(piece.text) == b.has(piece.text) }
+  require every piece in pieces { a.lists(piece.text) == b.lists(piece.text) }
   claim pinned_among(pieces, end, blank, a) == pinned_among(pieces, end, blank, b)
 
   if end > 0 { same_among(pieces, end - 1, blank, a, b) }
@@ -71,7 +72,7 @@ proof fn same_among(pieces: [Piece], end: Int, blank: Size, a: Pins, b: Pins) {
 
 proof fn same_in_first(found: Match, count: Int, a: Pins, b: Pins) {
   require every blank in found.blanks {
-    every piece in blank { a.has(piece.text) == b.has(piece.text) }
+    every piece in blank { a.lists(piece.text) == b.lists(piece.text) }
   }
 
   claim found.pinned_in_first(count, a) == found.pinned_in_first(count, b)
@@ -82,14 +83,11 @@ proof fn same_in_first(found: Match, count: Int, a: Pins, b: Pins) {
   }
 }
 
-pub proof fn other_pins_change_nothing(found: Match, a: Pins, b: Pins) {
-  require every word: Text {
-    if found.has_in_blank(word) { a.has(word) == b.has(word) }
-  }
+pub proof fn other_pins_change_nothing(found: Match, earlier: Pins, later: Pins) {
+  require not found.has_new_pin(earlier, later)
+  claim found.arrangement(later) == found.arrangement(earlier)
 
-  claim found.arrangement(a) == found.arrangement(b)
-
-  same_in_first(found, found.blanks.size, a, b)
+  same_in_first(found, found.blanks.size, earlier, later)
 }
 
 proof fn joined_in_two(pieces: [Piece], start: Int, end: Int) {

@@ -17,6 +17,8 @@ pub fn Pins.new() -> Pins { Pins {} }
 
 pub fn Pins.has(self, word: Text) -> Bool { @pinned.has(word) }
 
+pub spec fn Pins.lists(self, word: Text) -> Bool { @pinned.row(word) is not none }
+
 pub spec fn Pins.has_none_of(self, texts: [Text]) -> Bool {
   every text in texts { @pinned.row(text) is none }
 }

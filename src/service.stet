@@ -83,6 +83,14 @@ pub fn respond(datagram: [u8], token: Token) -> Text? {
     any protocol.reply<Pinned>(_, body) returned text { body == answer and result == text }
   }
 
+  claim after teach returned answer {
+    any protocol.reply<Confirmed>(_, body) returned text { body == answer and result == text }
+  }
+
+  claim after forget returned answer {
+    any protocol.reply<Forgotten>(_, body) returned text { body == answer and result == text }
+  }
+
   // **Room to answer.** Nothing is saved unless memory is 7 MB short of 75% of its limit, which is
   // where the runtime begins to stop large requests. A page has 4 KB.
   claim before saved_state.Database.change {

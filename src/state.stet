@@ -6,9 +6,9 @@ import sha256
 import server/saved_state
 import server/store
 import ./notation
-import ./pattern { Match, Pattern, PinnedWord }
+import ./pattern { Match, Pattern, PinnedWord, other_pins_change_nothing }
 import ./pins { Pins }
-import ./taught { Taught }
+import ./taught { Taught, one_choice, other_templates_change_nothing }
 import ./template { Difference, Slot, Template, refusal_is_final, widening_keeps_messages }
 import ./words { Piece }
 
@@ -114,8 +114,10 @@ pub State is saved_state.Stored {
 
     // These are about every message and every number, so they're only proved, and never run.
     if not tx.skips_proof {
-      proved require after.keeps_numbers(before)
+      proved require after.keeps_learned_numbers(before)
+      proved require after.keeps_taught_groups(before)
       proved require after.numbers_rose(before)
+      proved require if before.has_distinct_numbers() { after.has_distinct_numbers() }
     }
   }
 }
@@ -158,6 +160,11 @@ fn State.oldest_accepting(self, sighting: Sighting) -> (Int, Group)? {
 
 // Returns what `learn` would, or none if there's something to learn.
 pub fn State.recognize(self, sighting: Sighting) -> Grouped? {
+  claim if succeeds and result is some(known) { @backs(known, sighting) }
+  claim every number: Int {
+    if @files_under(number, sighting) { succeeds and result?.group == number }
+  }
+
   found = @taught.best_match(sighting.pieces) else return @recognize_untaught(sighting)
   @recognize_taught(found, sighting.frames)
 }
@@ -165,14 +172,28 @@ pub fn State.recognize(self, sighting: Sighting) -> Grouped? {
 // Puts the sighting in a group of the best taught template that it matches, or else in a learned
 // one.
 pub fn State.learn(edit self, sighting: Sighting) -> Grouped {
+  claim if succeeds { @backs(result, sighting) }
+  claim identical(@pins, old @pins) and identical(@taught, old @taught)
+  claim every number: Int {
+    if (old self).files_under(number, sighting) { succeeds and result.group == number }
+  }
+
+  claim @keeps_learned_numbers(old self) and @keeps_taught_groups(old self)
+  claim @numbers_rose(old self)
+  claim if (old self).has_distinct_numbers() { @has_distinct_numbers() }
+
+  // A sighting that matches a taught template starts and widens no learned group.
+  claim if not @taught.matches_none(sighting.pieces) { identical(@groups, old @groups) }
+  claim if fails { identical(self, old self) }
+
   found = @taught.best_match(sighting.pieces) else return @learn_untaught(sighting)
   @learn_taught(found, sighting.frames)
 }
 
 fn State.recognize_untaught(self, sighting: Sighting) -> Grouped? {
-  claim if succeeds and result is some(known) { @backs(known, sighting) }
+  claim if succeeds and result is some(known) { @backs_learned(known, sighting) }
   claim every number: Int {
-    if @files_under(number, sighting) { succeeds and result?.group == number }
+    if @is_learned_under(number, sighting) { succeeds and result?.group == number }
   }
 
   (number, group) = @oldest_accepting(sighting) else {
@@ -186,17 +207,17 @@ fn State.recognize_untaught(self, sighting: Sighting) -> Grouped? {
 
 // Puts the sighting in a group, widening that group's template or starting a new one as needed.
 fn State.learn_untaught(edit self, sighting: Sighting) -> Grouped {
-  claim if succeeds { @backs(result, sighting) }
-  claim identical(@pins, old @pins)
+  claim if succeeds { @backs_learned(result, sighting) }
+  claim identical(self, State { ..old self, groups: @groups })
 
   // **Lasting numbers.** A sighting that has a number gets it again, and no other loses its own.
   claim every number: Int {
-    if (old self).files_under(number, sighting) { succeeds and result.group == number }
+    if (old self).is_learned_under(number, sighting) { succeeds and result.group == number }
   }
 
   claim every number: Int {
     every other: Sighting {
-      if (old self).files_under(number, other) { @files_under(number, other) }
+      if (old self).is_learned_under(number, other) { @is_learned_under(number, other) }
     }
   }
 
@@ -242,8 +263,8 @@ pub fn State.pin(edit self, word: pins.Word) {
   // A pin only moves the messages that have its word in a blank.
   claim every number: Int {
     every other: Sighting {
-      if (old self).files_under(number, other) and not @has_in_blank(number, other, word) {
-        @files_under(number, other)
+      if (old self).is_learned_under(number, other) and not @has_in_blank(number, other, word) {
+        @is_learned_under(number, other)
       }
     }
   }
@@ -251,9 +272,20 @@ pub fn State.pin(edit self, word: pins.Word) {
   @pins.add(word)
 }
 
-pub fn State.teach(edit self, template: Pattern) { @taught.add(template) }
+// Teaching and forgetting leave the groups, the pins and the other templates alone.
+pub fn State.teach(edit self, template: Pattern) {
+  claim identical(self, State { ..old self, taught: @taught })
+  claim @taught.differs_only_at(old @taught, template)
 
-pub fn State.forget(edit self, template: Pattern) { @taught.remove(template) }
+  @taught.add(template)
+}
+
+pub fn State.forget(edit self, template: Pattern) {
+  claim identical(self, State { ..old self, taught: @taught })
+  claim @taught.differs_only_at(old @taught, template)
+
+  @taught.remove(template)
+}
 
 pub data Crowded {}
 
@@ -329,7 +361,7 @@ fn State.first_template(self, sighting: Sighting) -> Template {
 
 fn State.next_number(self) -> Int {
   claim every used: Int {
-    if @groups.row(used) is not none { used < result }
+    if @has_group(used) { used < result }
   }
 
   var learned = @groups.all().reversed(), taught = @taught_groups.all().reversed()

@@ -13,9 +13,11 @@ TaughtGroupIndexes is store.Indexes<Int, TaughtGroup> {
 }
 
 fn TaughtGroup.new(found: Match, frames: List<Text>, pins: Pins) -> TaughtGroup {
-  shape = shape_of(frames + [found.pattern], [])
+  shape = taught_shape(found.pattern, frames)
   TaughtGroup { shape, pinned: found.pinned_words(pins), template: found.pattern, frames }
 }
+
+fn taught_shape(template: Text, frames: List<Text>) -> Shape { shape_of(frames + [template], []) }
 
 // Roughly how many bytes it takes.
 fn TaughtGroup.stored_size(self) -> Size {
@@ -28,6 +30,13 @@ pub data TemplateCrowded {}
 
 // Returns the group's number, or none if it has yet to start. It fails if there's no room for that.
 fn State.number_of(self, group: TaughtGroup) -> Int? {
+  claim if succeeds and result is some(number) { @taught_groups.row(number) == group }
+  claim every other: Int {
+    if @taught_groups.row(other) == group {
+      succeeds and result is some(number) and number <= other
+    }
+  }
+
   for row in @taught_groups.all_with_key(it => it.shape, group.shape) {
     if row.read(saved => saved == group) { return row.key() }
   }
@@ -39,10 +48,26 @@ fn State.number_of(self, group: TaughtGroup) -> Int? {
 }
 
 fn State.recognize_taught(self, found: Match, frames: List<Text>) -> Grouped? {
+  claim if succeeds and result is some(known) { @backs_taught(known, found, frames) }
+  claim every number: Int {
+    if @has_group_for(number, found, frames) { succeeds and result is not none }
+  }
+
   Grouped.of_match(try @number_of(TaughtGroup(found, frames, @pins)), found, @pins)
 }
 
 fn State.learn_taught(edit self, found: Match, frames: List<Text>) -> Grouped {
+  claim if succeeds { @backs_taught(result, found, frames) }
+  claim identical(self, State { ..old self, taught_groups: @taught_groups })
+  claim @keeps_taught_groups(old self) and @numbers_rose(old self)
+  claim if (old self).has_distinct_numbers() { @has_distinct_numbers() }
+  claim if fails { identical(self, old self) }
+
+  // A group is only started if the match has none.
+  claim every number: Int {
+    if (old self).has_group_for(number, found, frames) { succeeds and identical(self, old self) }
+  }
+
   if @recognize_taught(found, frames) is some(known) { return known }
   number = @next_number()
   @taught_groups.insert(number, TaughtGroup(found, frames, @pins))
