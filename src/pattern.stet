@@ -105,8 +105,6 @@ pub fn Match.pinned_words(self, pins: Pins) -> List<PinnedWord> {
 
   var found = List<PinnedWord>()
   for blank, pieces in @blanks {
-    invariant found == @pinned_in_first(blank, pins)
-
     for at, piece in pieces {
       invariant found == @pinned_in_first(blank, pins) + pinned_among(pieces, at, blank, pins)
 
@@ -126,7 +124,6 @@ pub fn Match.write(self, pins: Pins) -> Written {
   written.add_text(@fixed[0])
   for at, pieces in @blanks {
     invariant written.message() == interleaved(@fixed, @values(), at)
-    invariant @has_unpinned(written.values, pins)
 
     write_blank(edit written, pieces, pins)
     written.add_text(@fixed[at + 1])

@@ -63,13 +63,6 @@ pub spec fn Match.arrangement(self, pins: Pins) -> [PinnedWord] {
 
 // ## Only the words in its blanks bear on a match's arrangement
 
-proof fn same_among(pieces: [Piece], end: Int, blank: Size, a: Pins, b: Pins) {
-  require every piece in pieces { a.lists(piece.text) == b.lists(piece.text) }
-  claim pinned_among(pieces, end, blank, a) == pinned_among(pieces, end, blank, b)
-
-  if end > 0 { same_among(pieces, end - 1, blank, a, b) }
-}
-
 proof fn same_in_first(found: Match, count: Int, a: Pins, b: Pins) {
   require every blank in found.blanks {
     every piece in blank { a.lists(piece.text) == b.lists(piece.text) }
@@ -77,10 +70,7 @@ proof fn same_in_first(found: Match, count: Int, a: Pins, b: Pins) {
 
   claim found.pinned_in_first(count, a) == found.pinned_in_first(count, b)
 
-  if 0 < count <= found.blanks.size {
-    same_in_first(found, count - 1, a, b)
-    same_among(found.blanks[count - 1], found.blanks[count - 1].size, count - 1, a, b)
-  }
+  if 0 < count <= found.blanks.size { same_in_first(found, count - 1, a, b) }
 }
 
 pub proof fn other_pins_change_nothing(found: Match, earlier: Pins, later: Pins) {

@@ -8,7 +8,7 @@ import server/store
 import ./notation
 import ./pattern { Match, Pattern, PinnedWord, other_pins_change_nothing }
 import ./pins { Pins }
-import ./taught { Taught, one_choice, other_templates_change_nothing }
+import ./taught { Taught }
 import ./template { Difference, Slot, Template, refusal_is_final, widening_keeps_messages }
 import ./words { Piece }
 

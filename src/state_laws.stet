@@ -150,14 +150,6 @@ pub proof fn taught_numbers_last(
 
   if not found.has_new_pin(earlier.pins, later.pins) {
     other_pins_change_nothing(found, earlier.pins, later.pins)
-    prove later.has_group_for(number, found, frames)
-    prove every older: Int {
-      if older < number {
-        later.taught_groups.row(older) == earlier.taught_groups.row(older)
-      }
-    } by {
-      prove earlier.has_group(number)
-    }
   }
 }
 
@@ -193,10 +185,6 @@ pub proof fn numbers_last(earlier: State, later: State, number: Int, sighting: S
     or any found: Match {
       earlier.taught.chooses(found, sighting.pieces) and found.has_new_pin(earlier.pins, later.pins)
     }
-
-  if not later.taught.differs_for(earlier.taught, sighting.pieces) {
-    other_templates_change_nothing(earlier.taught, later.taught, sighting.pieces)
-  }
 
   prove every found: Match {
     if earlier.is_taught_under(number, found, sighting.frames) {

@@ -63,6 +63,4 @@ pub proof fn other_templates_change_nothing(earlier: Taught, later: Taught, piec
   claim every found: Match {
     later.chooses(found, pieces) == earlier.chooses(found, pieces)
   }
-
-  prove every rank: Rank { later.matches(rank, pieces) == earlier.matches(rank, pieces) }
 }

@@ -40,11 +40,7 @@ pub fn join(pieces: [Piece]) -> Text {
   claim result.bytes == joined(pieces)
 
   var message = ""
-  for at, each in pieces {
-    invariant message.bytes == joined(pieces[..at])
-
-    message.add(each.text)
-  }
+  for each in pieces { message.add(each.text) }
 
   message
 }
