@@ -15,7 +15,7 @@
 - A word can't be unpinned. A pin matches exactly: `timeout` isn't `Timeout` or `db.timeout`, which can be pinned too.
 - Messages that had a word in a blank move to another group when it's pinned, and the old number stays with the rest.
 - Frames are compared exactly, and in order. An application that wants its numbers to outlast a new release should leave line numbers out of its frames.
-- There's no quota for each sender, so one can fill memory and keep every new failure from getting a number until the limit is raised. It can also keep the server busy, since a report can take tens of milliseconds where its shape is nearly full.
+- There's no quota for each sender, so one can fill memory and keep every new failure from getting a number until the limit is raised. It can also keep the server busy, since a report can take tens of milliseconds where its shape is nearly full, and a few hundred if it nearly matches hundreds of long taught templates.
 - An unfinished terminal code, such as `ESC[31`, is split like any other text. A code ends a word as a comma would, so `'ESC[1mkey'` isn't alone in its quotes.
 - After an upgrade, a colored message's old group still takes the same message with its code unfinished: the old group of `a ESC[31m` takes `a ESC[31`. No other message can get such a number.
 - Values don't count toward "the same places" of lookalikes. Only the places where a plain word would vary are compared and opened, and values then vary as in any group. A blank counts among the groups, but is never their "one same word".

@@ -1,6 +1,6 @@
 # Error Group Numbers
 
-A UDP server that gives each error message a lasting group number. It learns which words vary, and keeps different failures apart.
+A UDP server that gives each error message a lasting group number. It learns which words vary, and keeps different failures apart. An operator can also teach it templates.
 
 ## Running it
 
@@ -26,7 +26,7 @@ A request is one JSON object in one datagram, and so is its reply. To try it in 
 
 In a template, `{}` is a blank and a message's own braces are doubled, so Python's `template.format(*values)` fills it.
 
-A `message` may have 8,192 bytes and a pinned `word` 1,024. `frames` is optional, with up to 100 texts. Any request may have an `id`, a text of up to 128 bytes that comes back in the reply. Replies can be lost or reordered, and it's always safe to send a request again.
+A `message` may have 8,192 bytes and a pinned `word` 1,024. `frames` is optional, with up to 100 texts. Any request may have an `id`, a text of up to 128 bytes that comes back in the reply. Replies can be lost or reordered, and it's safe to send a request again. But a late copy of a `teach` can undo a `forget` of the same template, or the other way round, so list the templates if in doubt.
 
 A refusal is `{"error":…,"detail":…}`. A datagram that isn't a JSON object with an `op` gets no reply.
 
@@ -34,10 +34,12 @@ A refusal is `{"error":…,"detail":…}`. A datagram that isn't a JSON object w
 |-|-|
 | `bad_request` | A field is missing, unknown, invalid or too large. |
 | `forbidden` | The token is wrong. |
-| `crowded` | The message needs a new group, but 2,000 groups already have its frames and punctuation, or with it they would take over 4 MB. Or it has no frames and no plain word, and so do 1,000 groups with its punctuation. |
+| `crowded` | The message needs a new group, but 2,000 groups already have its frames and punctuation, or with it they would take over 4 MB. Or it has no frames and no plain word, and so do 1,000 groups with its punctuation. For a message that matches a taught template, the 2,000 groups and 4 MB are those of that template with its frames. For `teach`, 500 templates are already taught. |
 | `unavailable` | The server couldn't confirm a save, as when its disk or memory is full. Try again later. |
 
 ## How messages are grouped
+
+This is for a message that matches no taught template.
 
 A message is split into words at spaces and punctuation. A terminal code, such as a color, is punctuation: ESC, `[`, any run of digits, `;`, `:` and `?`, and one ASCII letter. A word is a *value* if it has a digit, `/`, `\` or `@`, or stands alone in quotes. Any other word is *plain*.
 
@@ -50,6 +52,37 @@ A message joins the oldest group that has the same frames, spaces and punctuatio
 
 A run of Chinese or Japanese letters is one word. So a name inside one isn't learned and can't be pinned, and such a fault can take a number for each name until it's `crowded`.
 
+## Teaching a template
+
+A learned blank holds one word, so a fault that quotes a phrase, a list or a payload never settles. Teach its template, whose blanks hold any text:
+
+    ask '{"op":"teach","token":"change-this-long-token","template":"bad payload {}"}'
+    # {"taught":"bad payload {}"}
+
+To check it, report a message, and list what's taught:
+
+    ask '{"op":"report","message":"bad payload [1, 2, 3]","frames":["parse"]}'
+    # {"group":3,"template":"bad payload {}","values":["[1, 2, 3]"]}
+    ask '{"op":"templates","token":"change-this-long-token"}'
+    # {"templates":["bad payload {}"]}
+
+The list has the first 10 in byte order. For the next 10, send the last one as `after`. If a template was a mistake, forget it:
+
+    ask '{"op":"forget","token":"change-this-long-token","template":"bad payload {}"}'
+    # {"forgotten":"bad payload {}"}
+
+Its messages then go to the next template that matches, or back to the learned groups. Teaching it again brings back its numbers, which go to nothing else meanwhile. Teaching and forgetting hold from their reply on, and outlast a restart.
+
+**Limits.** Up to 500 templates may be taught. Each is written as in replies, in at most 1,024 bytes, and needs a blank and a word outside its blanks. With `0` in every blank, each such `0` must be a whole word, so `took {}ms` and `GET /users/{}` are refused. One template with one list of frames may have 2,000 groups and 4 MB.
+
+**Matching.** A message matches if some filling of the blanks gives it exactly, whatever its frames and pins.
+- A blank holds any text, or none, but never begins or ends inside a word or a terminal code. Each blank, from the left, takes as little as it can.
+- If several templates match, the one whose fixed text takes most bytes of the message wins, and then the first in byte order.
+
+**Numbers.** A message that matches goes to a group of the winning template, even if it had another number or was `crowded`. It starts and widens no learned group.
+- A template has one group for each list of frames, and each arrangement of pinned words in its blanks. Two arrangements are the same if each blank holds the same pinned words, in the same order and as many times.
+- In the reply, a blank is cut around its pinned words. So with `timeout` pinned, `bad payload (timeout)` has the template `bad payload {}timeout{}`, and the values `(` and `)`.
+
 ## Upgrading
 
 An upgrade keeps each message's number, with two exceptions:
@@ -58,41 +91,45 @@ An upgrade keeps each message's number, with two exceptions:
 
 Groups stay as an earlier build left them. One that was opened too widely, such as `user {} {} {} {}`, goes on taking what fits it until you pin the words that tell those failures apart. Frames and punctuation that have reached 2,000 groups or 4 MB stay `crowded`.
 
-Once a catch-all has been saved, a build without catch-alls refuses to start on the data.
+Once a catch-all has been saved, a build without catch-alls refuses to start on the data. So does a build without teaching, while a template is taught or once one has had a group.
+
+Since teaching was added, memory counts as full 1 MB sooner, because the program is larger.
 
 ## What's proved
 
 Of every answer to a report, from the parsed request to the reply that's handed to the JSON writer:
 - Filling the template with the values gives the message, byte for byte.
-- The answer agrees with what was on disk, or with a change that was saved first. Its values are the words in its group's blanks, and none of them is pinned.
-- Messages that have the same number have the same frames, and the same pinned words in the same places. A pin counts from when it's saved.
+- The answer agrees with what was on disk, or with a change that was saved first. Its values come from its group's blanks, and hold no pinned word.
+- Messages that have the same number have the same frames. In a learned group, they have the same pinned words in the same places. In a taught one, they match the same template, with the same pinned words in each blank. A pin counts from when it's saved.
 - A message that has a number gets it again, even if nothing can be saved.
-- A message only starts a group if no other accepts it.
-- If there's a blank, some plain word of the message isn't in one, or else the message has frames and no plain word at all.
+- A message that's found to match taught templates goes to the one that ranks first, and changes no learned group. Finding which match, and counting their fixed bytes, is only tested.
+- A message only starts a group if it has none under its taught template, or if it matches none and no learned group accepts it.
+- If a learned template has a blank, some plain word of the message isn't in one, or else the message has frames and no plain word at all.
 
 Of every change to the saved data, including any that's added later:
-- A message keeps its number until a word in one of its blanks is pinned.
+- A message keeps its number until a word in one of its blanks is pinned, or a template that it matches is taught or forgotten. Teaching and forgetting don't touch the number that it has among the learned groups, or under any one template.
 - A catch-all has frames, and no plain word.
-- A new group's number is higher than every earlier one.
-- No group or pin is removed, and a group only changes by gaining or widening blanks. This is also checked before each save.
+- A new group's number is higher than every earlier one, taught or learned.
+- No group or pin is removed, a taught group never changes, and a learned one only changes by gaining or widening blanks. This is also checked before each save.
 
-Of pinning:
-- A word is only pinned by a request that names it, and whose token has the SHA-256 hash that the server holds.
-- A pin is only confirmed once it's saved.
+Of operators' requests:
+- A word is only pinned, or a template taught or forgotten, by a request that names it, and whose token has the SHA-256 hash that the server holds. Listing the templates takes that token too.
+- Pinning, teaching and forgetting are only confirmed once they're saved.
 - The reply to a wrong token is the same whatever the right one is.
 
 ### Where the proofs stop
 
-They take the word of the library's store, that a change which succeeds is on disk and is read back. They say nothing of a request that panics or runs out of memory, which gets no reply. They're about one build, and take as given its splitting into words, its comparison of two words, and the hash of frames and punctuation by which it finds groups.
+They take the word of the library's store, that a change which succeeds is on disk and is read back. They say nothing of a request that panics or runs out of memory, which gets no reply. They're about one build, and take as given its splitting into words, its comparison of two words, its matching of a taught template, and the hashes by which it finds groups.
 
 So these are only tested:
 - **That numbers outlast an upgrade.** Data folders from earlier builds have to give the answers that they gave then. Splitting, terminal codes included, is held to a model, and to fingerprints of how the first release treated each character.
 - **That the grouping is as described above,** against a model that shares no code with it. That includes lookalikes, with and without frames, and when a catch-all starts. The limits behind `crowded` have tests of their own.
-- That numbers and pins survive restarts, crashes and power cuts, and requests that race.
-- That a valid new message or pin is accepted, and what happens when the disk is slow or full, or memory is full. It's proved that memory is checked before each save, but not that the check leaves enough.
+- **That teaching is as described above,** against a model that tries every filling of every template. That includes which messages match, where their blanks fall, that a blank has the same words alone as in its message, the reply's template, and that the earlier numbers come back with the earlier templates. Which templates can be taught, the list and the limits have tests of their own.
+- That numbers, pins and taught templates survive restarts, crashes and power cuts, and requests that race.
+- That a valid new message, pin or template is accepted, and what happens when the disk is slow or full, or memory is full. It's proved that memory is checked before each save, but not that the check leaves enough.
 - Datagrams, JSON and the `id`. The limits on sizes are checked on each request, and tested from both sides.
 - Reading the token, and that it isn't in the log, the data or other replies. Nothing tests how long a guess takes.
 
 ## The code
 
-In src/, `words` splits a message, `template` compares and widens, and `notation` writes a template out. `state` holds the groups and the `pins`. `datagrams` receives requests, `protocol` parses them and `service` carries them out, with `operator` to check the token and `memory` to keep room for answering. The two `_laws` files hold proofs, and golden/ has data folders that earlier builds wrote.
+In src/, `words` splits a message, `template` compares and widens, and `notation` writes a template out. `pattern` checks and matches a template that an operator wrote, and `taught` holds those and chooses among them. `state` holds the groups, the `taught_groups` and the `pins`. `datagrams` receives requests, `protocol` parses them and `service` carries them out, with `operator` to check the token and `memory` to keep room for answering. The `_laws` files hold proofs, and golden/ has data folders that earlier builds wrote.
