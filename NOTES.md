@@ -1,7 +1,8 @@
 # Notes
 
 ## Open questions
-- **Is forgetting a template that could never be taught an error?** Yes, it's `bad_request`, as teaching it would be, so that a stray brace doesn't look like a success. A valid one that isn't taught is `forgotten`.
+- **May a refused request's line in the log show its token?** No. The ticket asks for the datagram's first 200 bytes, where an operator's request has its token, but rule 6 outranks it. So the line is still written, and its START ends before the token, with `...`.
+- **Is a wrong token kept out too?** Yes, START ends after any `"token":`. A wrong token is often the right one with a typo, and a log that hid only the close guesses would tell its readers which were close.
 
 ## Rules that must always hold
 1. Taught or learned, filling the template that I get back with the values that I get back gives my message exactly.
@@ -25,9 +26,11 @@
 - A learned blank holds exactly one word, so `Mary Ann` in place of `Mary` leads to another group.
 - Groups are numbered from 1, and never merge or expire. A group's template can change between replies, so identify it by its number.
 - Pinning a word again, teaching a template again and forgetting one that isn't taught all succeed, and change nothing, even if nothing can be saved.
-- An invalid word or template is `bad_request` even if the token is wrong too.
+- An invalid word or template is `bad_request` even if the token is wrong too. That includes forgetting a template that could never be taught.
 - Toward a taught template's 4 MB, each group counts its frames, the template and the pinned words in its blanks, with 16 bytes more for each. The rest of the message isn't saved. Groups that a later pin has emptied still count.
 - Forgetting a template makes room among the 500, but its groups stay on disk and in memory.
 - While the disk or memory is full, a message that needs no new group and no widening is still answered. Memory counts as full 7 MB short of 70% of its limit, to leave room for that. Changes that are waiting for the disk count too, so a flood can get `unavailable` sooner.
 - An operator can still pin, teach and forget then, until memory is 7 MB short of 75% of its limit or the disk's small reserve is used up, unless the disk takes no writes at all.
 - A request waits for its save, however slow the disk is. A shutdown answers the requests that have begun, with `unavailable` if the disk holds one up for 10 seconds.
+- The 20 lines for refusals are counted over any one second, for all senders and errors together. So one sender's flood can keep another's refusal out of the log, and nothing says how many lines were dropped.
+- In such a line, the control characters include DEL, U+0080 to U+009F, the line and paragraph separators and the marks that change the direction of text, since those too can break or disguise a line.
