@@ -1,4 +1,5 @@
 // Tells operators from everyone else, by a token that they share.
+import json
 import settings
 import sha256
 import server/config
@@ -6,7 +7,7 @@ import server/config
 // A sender's address can be forged, so guesses can't be throttled, and the token has to be long.
 const min_token_size = 16
 
-pub type Token { hash: [u8; 32] }
+pub type Token { hash: [u8; 32], size: Size }
 
 // Only this module can make one, so a function that takes one is only for operators.
 pub check Operator {}
@@ -17,8 +18,10 @@ pub fn read_token() -> Token {
     fail config.exit_error(2, "OPERATOR_TOKEN must have at least {min_token_size} bytes")
   }
 
-  Token { hash: sha256.sha256(secret.expose()) }
+  Token(secret.expose())
 }
+
+pub fn Token.new(text: Str) -> Token { Token { hash: sha256.sha256(text), size: text.size } }
 
 pub spec fn Token.matches(self, given: Str) -> Bool { @hash == sha256.sha256_of(given.bytes) }
 
@@ -26,4 +29,48 @@ pub fn Token.verify(self, given: Str) -> Operator? {
   claim (result is not none) == @matches(given)
 
   if sha256.constant_time_eq(@hash, sha256.sha256(given)) { Operator {} } else { none }
+}
+
+// Whether these bytes begin with the whole token, as it is or as a sender may have encoded it.
+// Part of the token doesn't count, or the answer would let it be guessed a part at a time.
+pub fn Token.is_at_start_of(self, bytes: [u8]) -> Bool {
+  @equals(bytes.first_items(@size)) or @equals(decode_start(bytes, @size))
+}
+
+fn Token.equals(self, bytes: [u8]) -> Bool { sha256.constant_time_eq(@hash, sha256.sha256(bytes)) }
+
+// Returns up to `size` bytes, without JSON's escapes or the zeros that UTF-16 puts between ASCII.
+fn decode_start(bytes: [u8], size: Size) -> List<u8> {
+  var decoded = List<u8>(), rest = bytes
+  while decoded.size < size {
+    match rest {
+      [] => break
+      ['\\', ..] => {
+        (text, after) = read_escape(rest) else break
+        decoded.extend(text)
+        rest = after
+      }
+      [byte, 0, ..] => {
+        decoded.push(byte)
+        rest = rest[2..]
+      }
+      [byte, ..] => {
+        decoded.push(byte)
+        rest = rest[1..]
+      }
+    }
+  }
+
+  decoded
+}
+
+// Returns what the first escape stands for, and the bytes after it.
+fn read_escape(bytes: [u8]) -> (Text, [u8])? {
+  for size in [`\/`.size, `\u00e9`.size, `\ud83d\udca5`.size] {
+    quoted = concat([`"`, try bytes.slice(0, size), `"`])
+    text = json.decode_strict<Text>(quoted) catch _ { continue }
+    return (text, bytes[size..])
+  }
+
+  none
 }
