@@ -3,6 +3,7 @@ import net
 import tasks
 import ./operator { Token }
 import ./protocol { max_datagram_size }
+import ./refusals
 import ./service
 
 const request_timeout = 5s
@@ -38,9 +39,14 @@ fn receive(socket: net.Socket) -> tasks.Next<Datagram> {
 
 // The reply has a deadline of its own, since a slow save can outlast the request's.
 fn answer(socket: net.Socket, datagram: Datagram, token: Token) {
-  reply =
-    tasks.uncanceled(request_timeout, () => service.respond(datagram.bytes, token)) else return
+  Datagram { sender, bytes } = datagram
+  response = tasks.uncanceled(request_timeout, () => service.respond(bytes, token)) else {
+    refusals.log(none, sender, bytes, token)
+    return
+  }
+
+  if response.problem is some(problem) { refusals.log(problem, sender, bytes, token) }
 
   // A reply that can't be sent is like one that's lost on the way: the client asks again.
-  _ = tasks.uncanceled(reply_timeout, () => Udp.reply(socket, datagram.sender, reply))
+  _ = tasks.uncanceled(reply_timeout, () => Udp.reply(socket, sender, response.reply))
 }

@@ -3,7 +3,7 @@ import json
 import tasks
 import server/scenarios {
   checkpoint, count_writes_containing, power_loss, send_sigterm, set_disk_fault, start,
-  udp_connect_to, wait, write_bytes,
+  udp_connect_to, udp_listen_at, wait, write_bytes,
 }
 import ./client { fill }
 import ./model { name }
@@ -926,6 +926,107 @@ test "whatever fails, a taught group's number stays with it, even while it's for
     number = group_of("got [1]") else panic("the server didn't recover")
     expect number != learned
     expect given is none or given == number
+  })
+}
+
+// ## The log of refusals
+
+// This leaves out the line that the store writes a little after its first start.
+fn logged(since: scenarios.Checkpoint) -> List<Text> {
+  since.log_lines().filter(line => not line.starts_with("journal: state wasn't in data"))
+}
+
+// Sends a datagram from port 5000, and returns the reply's error and the lines that were logged.
+fn send_and_read_log(datagram: [u8]) -> (Text?, List<Text>) {
+  since = checkpoint()
+  udp_listen_at("sender", 5000)
+  error = field(send(datagram, "sender"), "error")
+  scenarios.close("sender")
+  (error, logged(since))
+}
+
+fn refusal_line(error: Str, shown: Str) -> Text { "refused {error} from 127.0.0.1:5000: {shown}" }
+
+fn expect_refusal(datagram: [u8], error: Str, shown: Str) {
+  expect send_and_read_log(datagram) == (error, [refusal_line(error, shown)])
+}
+
+fn expect_no_reply(datagram: [u8], shown: Str) {
+  expect send_and_read_log(datagram) == (none, [refusal_line("not_a_request", shown)])
+}
+
+test "a refused request is logged, and one that succeeds isn't" {
+  with_server(() => {
+    since = checkpoint()
+    expect group_of("disk full") == 1
+    expect field(pin("404"), "pinned") == "404"
+    teach(`a {}`)
+    expect templates() == [`a {}`]
+    forget(`a {}`)
+    expect field(send(`{"op":"report","id":"error","message":"bad_request"}`), "group") == "2"
+    expect logged(since) == []
+
+    misspelled = `{"op":"report","message":"disk full","frame":["f"]}`
+    expect_refusal(misspelled, "bad_request", misspelled)
+  })
+}
+
+test "a crowded report is logged" {
+  set_time_limit(120s)
+  with_server(() => {
+    since = checkpoint()
+    for n in 1..=1_000 { expect group_of("{n} ORA-00942") == n }
+    expect logged(since) == []
+
+    last = `{"op":"report","message":"1001 ORA-00942"}`
+    expect_refusal(last, "crowded", last)
+  })
+}
+
+test "a request that can't be saved is logged, after the line that says why" {
+  with_server(() => {
+    set_disk_fault(:full)
+    request = `{"op":"report","message":"disk full"}`
+    (error, lines) = send_and_read_log(request)
+    expect error == "unavailable"
+    expect lines.count(line => line.starts_with("can't save a change: ")) == 1
+    expect lines.count(line => line.starts_with("refused ")) == 1
+    expect lines.last() == refusal_line("unavailable", request)
+  })
+}
+
+test "a datagram that isn't a request is logged, in one line whatever it holds" {
+  with_server(() => {
+    for junk in ["hello", `{"message":"disk full"}`, `a\n "b" {}`] { expect_no_reply(junk, junk) }
+    expect_no_reply(concat(["a\n\u{1b}[31m", List<u8>.filled(1, 0xff), "é"]), "a??[31m?é")
+
+    forged = refusal_line("crowded", "x")
+    for end in ["\n", "\r", "\u{85}", "\u{2028}"] {
+      expect_no_reply("a{end}{forged}", "a?{forged}")
+    }
+  })
+}
+
+test "a long request's line has its first 200 bytes, and ends between characters" {
+  with_server(() => {
+    opening = `{"op":"report","message":"`
+    for (message, shown) in [
+      ("a".repeat(8_193), "a".repeat(174)),
+      ("x" + "é".repeat(4_100), "x" + "é".repeat(86)),
+    ] {
+      expect_refusal(opening + message + `"}`, "bad_request", "{opening}{shown}...")
+    }
+  })
+}
+
+test "an operator's refused request is logged up to its token, right or wrong" {
+  with_server(() => {
+    expect_refusal(about("teach", "no blank"), "bad_request", `{"op":"teach","token":...`)
+    expect_refusal(about("forget", `a {}`, token[1..]), "forbidden", `{"op":"forget","token":...`)
+
+    misspelled = `{"op":"templates","Token":"`
+    expect_refusal(misspelled + token + `"}`, "bad_request", misspelled + "...")
+    expect_no_reply("pin 404 {token}", "pin 404 ...")
   })
 }
 

@@ -7,12 +7,15 @@ import ./memory
 import ./operator { Operator, Token }
 import ./pattern { Pattern }
 import ./pins
-import ./protocol { Confirmed, Forgotten, Pinned, Refusal, Report, Templates }
+import ./protocol { Confirmed, Forgotten, Pinned, Problem, Refusal, Report, Templates }
 import ./state { database, Crowded, Grouped, Sighting, State, TemplateCrowded }
 import ./taught
 
+// `problem` is the reply's error, if it's a refusal.
+pub data Response { reply: Text, problem: Problem? = none }
+
 // Returns none for a datagram that gets no reply.
-pub fn respond(datagram: [u8], token: Token) -> Text? {
+pub fn respond(datagram: [u8], token: Token) -> Response? {
   // **Operators.** A word is only pinned if the request asks for that, and has the token.
   claim before pins.Pins.add(_, word) {
     any protocol.parse(source) returned request {
@@ -51,7 +54,7 @@ pub fn respond(datagram: [u8], token: Token) -> Text? {
   // The reply to a wrong guess depends on the datagram alone, so it says nothing more of the token.
   claim every protocol.parse(_) returned request {
     if request.token() is some(guess) and not token.matches(guess) {
-      result == protocol.reply(protocol.envelope(datagram)?.id, Refusal {
+      result?.reply == protocol.reply(protocol.envelope(datagram)?.id, Refusal {
         error: :forbidden,
         detail: "wrong token",
       })
@@ -74,21 +77,29 @@ pub fn respond(datagram: [u8], token: Token) -> Text? {
     if request is :report(asked) { group(asked) called }
   }
 
-  // Whatever they return is the reply.
+  // Whatever they return is the reply, and is no refusal.
   claim after group returned answer {
-    any protocol.reply<Grouped>(_, body) returned text { body == answer and result == text }
+    any protocol.reply<Grouped>(_, body) returned text {
+      body == answer and result == Response { reply: text }
+    }
   }
 
   claim after pin returned answer {
-    any protocol.reply<Pinned>(_, body) returned text { body == answer and result == text }
+    any protocol.reply<Pinned>(_, body) returned text {
+      body == answer and result == Response { reply: text }
+    }
   }
 
   claim after teach returned answer {
-    any protocol.reply<Confirmed>(_, body) returned text { body == answer and result == text }
+    any protocol.reply<Confirmed>(_, body) returned text {
+      body == answer and result == Response { reply: text }
+    }
   }
 
   claim after forget returned answer {
-    any protocol.reply<Forgotten>(_, body) returned text { body == answer and result == text }
+    any protocol.reply<Forgotten>(_, body) returned text {
+      body == answer and result == Response { reply: text }
+    }
   }
 
   // **Room to answer.** Nothing is saved unless memory is 7 MB short of 75% of its limit, which is
@@ -99,31 +110,34 @@ pub fn respond(datagram: [u8], token: Token) -> Text? {
 
   id = (try protocol.envelope(datagram)).id
   {
-    match protocol.parse(datagram) {
+    reply = match protocol.parse(datagram) {
       :report(report) => protocol.reply(id, group(report))
       :pin(asked) => protocol.reply(id, pin(admit(token, asked.token), asked.word))
       :teach(asked) => protocol.reply(id, teach(admit(token, asked.token), asked.template))
       :forget(asked) => protocol.reply(id, forget(admit(token, asked.token), asked.template))
       :templates(asked) => protocol.reply(id, list(admit(token, asked.token), asked.after))
     }
+
+    Response { reply }
   } catch e {
-    match e {
-      Refusal(refusal) => protocol.reply(id, refusal)
-      Crowded(_) => protocol.reply(id, Refusal {
+    refusal = match e {
+      Refusal(given) => given
+      Crowded(_) => Refusal {
         error: :crowded,
         detail: "too many groups have these frames and this punctuation",
-      })
-      TemplateCrowded(_) => protocol.reply(id, Refusal {
+      }
+      TemplateCrowded(_) => Refusal {
         error: :crowded,
         detail: "too many groups have these frames and this template",
-      })
-      taught.TooMany(_) =>
-        protocol.reply(id, Refusal { error: :crowded, detail: "too many templates are taught" })
+      }
+      taught.TooMany(_) => Refusal { error: :crowded, detail: "too many templates are taught" }
       error.Error(failure) => {
         Log.line("can't save a change: {failure}")
-        protocol.reply(id, Refusal { error: :unavailable, detail: "can't save now, so try again" })
+        Refusal { error: :unavailable, detail: "can't save now, so try again" }
       }
     }
+
+    Response { reply: protocol.reply(id, refusal), problem: refusal.error }
   }
 }
 
