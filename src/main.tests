@@ -1030,6 +1030,50 @@ test "an operator's refused request is logged up to its token, right or wrong" {
   })
 }
 
+// Sends each datagram at the same time, from a client of its own, and returns the replies.
+fn send_together(datagrams: [Text]) -> List<Text> {
+  tasks.map_index(datagrams.size, i => send(datagrams[i], "client-{i}", 100ms))
+}
+
+test "a flood of refusals writes 20 lines, and gets every reply" {
+  with_server(() => {
+    request = `{"op":"report"}`
+    reply = send(request)
+    expect field(reply, "error") == "bad_request"
+    wait(2s)
+
+    since = checkpoint()
+    expect send_together(List<Text>.filled(500, request)) == List.filled(500, reply)
+    expect logged(since).size == 20
+
+    wait(2s)
+    expect_no_reply("hello", "hello")
+  })
+}
+
+test "all errors share the 20 lines of any one second, and a success or a dropped line takes none" {
+  with_server(() => {
+    wait(each(0ms, 400ms, 800ms))
+    mixed = ["hello", `{"op":7}`, about("teach", `a {}`, "wrong"), `{"op":"report","message":"x"}`]
+    since = checkpoint()
+    began = Clock.monotonic()
+    for (at, total) in [(0ms, 15), (500ms, 20), (900ms, 20), (1_200ms, 35), (1_700ms, 40)] {
+      wait(began + at - Clock.monotonic())
+      _ = send_together(List.filled_by(20, i => mixed[i % 4]))
+      expect logged(since).size == total
+    }
+  })
+}
+
+test "refusals are still logged after the date is set back" {
+  with_server(() => {
+    _ = send_together(List<Text>.filled(20, "hello"))
+    scenarios.move_clock(-1h)
+    wait(1s)
+    expect_no_reply("hello", "hello")
+  })
+}
+
 // ## Data that an earlier build saved
 //
 // Earlier builds wrote these files, and gave these answers. If a change fails these tests, it
