@@ -10,12 +10,17 @@ pub data Grouped is Json { group: Int, template: Text, values: List<Text> }
 pub data Refusal is Json { error: Text }
 data Pinned is Json { pinned: Text }
 
-pub fn start_server(port: net.Port, folder: Str = "data", memory: Setting = "1G") -> exec.Child {
+pub fn start_server(
+  port: net.Port,
+  folder: Str = "data",
+  memory: Setting = "1G",
+  take log: exec.Stdio = :inherit,
+) -> exec.Child {
   program = Env.get("PROGRAM") else panic("PROGRAM isn't set")
   command = exec.any_program(program, ["--listen", "127.0.0.1:{port}", "--data", folder])
   :started(server) = exec.start(command, exec.Start {
     output: :pipe,
-    error: :inherit,
+    error: log,
     settings: [
       exec.EnvVar { name: "OPERATOR_TOKEN", value: token },
       exec.EnvVar { name: "STET_MEMORY", value: memory },
