@@ -77,6 +77,21 @@ test "it ends before the token, however JSON escapes it" {
   }
 }
 
+test "it ends before the token whether a character takes one escape or a pair" {
+  for char in ["\u{d7ff}", "\u{e000}", "\u{10000}", "\u{50000}", "\u{90000}", "\u{10ffff}"] {
+    code = Int(char.char_list()[0])
+    halves: List<Int> = if code < 0x10000 {
+      [code]
+    } else {
+      [0xd7c0 + code / 0x400, 0xdc00 + code % 0x400]
+    }
+
+    for digits in [halves.map(half => half.hex(4)), halves.map(half => half.hex(4).upper_ascii())] {
+      expect of(`\u` + digits.join(`\u`) + secret, Token(char + secret)) == "..."
+    }
+  }
+}
+
 test "it ends before the token in UTF-16" {
   little_endian = "a {secret}".bytes.flat_map(byte => List<u8>.filled(1, byte) + [0])
   expect shown(little_endian) == "a? ?..."

@@ -66,11 +66,13 @@ fn decode_start(bytes: [u8], size: Size) -> List<u8> {
 
 // Returns what the first escape stands for, and the bytes after it.
 fn read_escape(bytes: [u8]) -> (Text, [u8])? {
-  for size in [`\/`.size, `\u00e9`.size, `\ud83d\udca5`.size] {
-    quoted = concat([`"`, try bytes.slice(0, size), `"`])
-    text = json.decode_strict<Text>(quoted) catch _ { continue }
-    return (text, bytes[size..])
+  size = match bytes {
+    [_, 'u', 'd' | 'D', '8' | '9' | 'a' | 'b' | 'A' | 'B', ..] => `\ud83d\udca5`.size
+    [_, 'u', ..] => `\u00e9`.size
+    else => `\/`.size
   }
 
-  none
+  quoted = concat([`"`, try bytes.slice(0, size), `"`])
+  text = json.decode_strict<Text>(quoted) catch _ { return none }
+  (text, bytes[size..])
 }
