@@ -39,6 +39,21 @@ fn receive(socket: net.Socket) -> tasks.Next<Datagram> {
 
 // The reply has a deadline of its own, since a slow save can outlast the request's.
 fn answer(socket: net.Socket, datagram: Datagram, token: Token) {
+  // A datagram makes one line at most, and none if it succeeds.
+  claim refusals.log.calls.size <= 1
+  claim before refusals.log(problem, _, _, _) {
+    any service.respond(_, _) returned response {
+      problem == response?.problem and (response is none or problem is not none)
+    }
+  }
+
+  // Whatever becomes of that line, the reply is sent as it is.
+  claim after service.respond(_, _) returned response {
+    if response is some(given) {
+      any Udp.reply(_, to, sent) returned _ { to == datagram.sender and sent == given.reply.bytes }
+    }
+  }
+
   Datagram { sender, bytes } = datagram
   response = tasks.uncanceled(request_timeout, () => service.respond(bytes, token)) else {
     refusals.log(none, sender, bytes, token)

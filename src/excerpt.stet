@@ -3,22 +3,38 @@ import ./operator { Token }
 
 const max_size = 200
 
-// It ends early rather than show any of the token, even one that runs past the limit.
 pub fn of(datagram: [u8], token: Token) -> Text {
+  claim never panics
+
+  // It can't break its line, or send a code to a terminal.
+  claim every byte in result.bytes { byte >= ' ' and byte != 0x7f }
+
+  // It has no more bytes than may be shown.
+  claim result.size <= showable_size(datagram, token) + "...".size
+
+  end = showable_size(datagram, token)
   var shown = "", at = 0
   while at < datagram.size {
     (char, size) = datagram.decode_char(at) else (Char('?'), 1)
-    if at + size > max_size
-        or announces_token(datagram[..at])
-        or token.is_at_start_of(datagram[at..]) {
-      return shown + "..."
-    }
-
+    if at + size > end { return shown + "..." }
     shown.push_char(if char.is_unsafe_to_print() { '?' } else { char })
     at += size
   }
 
   shown
+}
+
+// This stops short of the token, even one that runs past the limit.
+fn showable_size(datagram: [u8], token: Token) -> Size {
+  claim result <= 200 and result <= datagram.size
+  claim every at in 0..result { not token.begins(datagram[at..]) }
+
+  end = min(datagram.size, max_size)
+  for at in 0..end {
+    if announces_token(datagram[..at]) or token.is_at_start_of(datagram[at..]) { return at }
+  }
+
+  end
 }
 
 // Whatever follows `"token":` is left out, since a wrong token is often nearly the right one.

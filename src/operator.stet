@@ -21,7 +21,11 @@ pub fn read_token() -> Token {
   Token(secret.expose())
 }
 
-pub fn Token.new(text: Str) -> Token { Token { hash: sha256.sha256(text), size: text.size } }
+pub fn Token.new(text: Str) -> Token {
+  claim every after: List<u8> { result.begins(text.bytes + after) }
+
+  Token { hash: sha256.sha256(text), size: text.size }
+}
 
 pub spec fn Token.matches(self, given: Str) -> Bool { @hash == sha256.sha256_of(given.bytes) }
 
@@ -31,9 +35,15 @@ pub fn Token.verify(self, given: Str) -> Operator? {
   if sha256.constant_time_eq(@hash, sha256.sha256(given)) { Operator {} } else { none }
 }
 
+pub spec fn Token.begins(self, bytes: [u8]) -> Bool {
+  @size <= bytes.size and @hash == sha256.sha256_of(bytes[..@size])
+}
+
 // Whether these bytes begin with the whole token, as it is or as a sender may have encoded it.
 // Part of the token doesn't count, or the answer would let it be guessed a part at a time.
 pub fn Token.is_at_start_of(self, bytes: [u8]) -> Bool {
+  claim if @begins(bytes) { result }
+
   @equals(bytes.first_items(@size)) or @equals(decode_start(bytes, @size))
 }
 

@@ -14,6 +14,8 @@ default Lines = rate_limit.Window.new()
 
 // `problem` is none for a datagram that isn't a request.
 pub fn log(problem: Problem?, sender: net.Peer, datagram: [u8], token: Token) {
+  claim Log.line.calls.size <= 1
+
   if Lines.try_take(line_limit, Clock.monotonic()) is not :allowed { return }
 
   error = problem?.name else "not_a_request"

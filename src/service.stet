@@ -102,6 +102,14 @@ pub fn respond(datagram: [u8], token: Token) -> Response? {
     }
   }
 
+  // **Refusals.** The error that's passed on for the log is the reply's, and only a refusal has
+  // one.
+  claim every protocol.reply<Refusal>(_, body) returned text {
+    result == Response { reply: text, problem: body.error }
+  }
+
+  claim if result?.problem is not none { protocol.reply<Refusal> called }
+
   // **Room to answer.** Nothing is saved unless memory is 7 MB short of 75% of its limit, which is
   // where the runtime begins to stop large requests. A page has 4 KB.
   claim before saved_state.Database.change {
