@@ -33,4 +33,4 @@
 - An operator can still pin, teach and forget then, until memory is 7 MB short of 75% of its limit or the disk's small reserve is used up, unless the disk takes no writes at all.
 - A request waits for its save, however slow the disk is. A shutdown answers the requests that have begun, with `unavailable` if the disk holds one up for 10 seconds.
 - The 20 lines for refusals are counted over any one second, for all senders and errors together. So one sender's flood can keep another's refusal out of the log, and nothing says how many lines were dropped.
-- In such a line, the control characters include DEL, U+0080 to U+009F, the line and paragraph separators and the marks that change the direction of text, since those too can break or disguise a line.
+- In such a line, the control characters include DEL, U+0080 to U+009F, the line and paragraph separators and the marks that change the direction of text, since those too can break or disguise a line. The private characters U+10FE80 to U+10FEFF are shown as `?` too, since the log can't write them as they are.

@@ -37,6 +37,19 @@ A refusal is `{"error":…,"detail":…}`. A datagram that isn't a JSON object w
 | `crowded` | The message needs a new group, but 2,000 groups already have its frames and punctuation, or with it they would take over 4 MB. Or it has no frames and no plain word, and so do 1,000 groups with its punctuation. For a message that matches a taught template, the 2,000 groups and 4 MB are those of that template with its frames. For `teach`, 500 templates are already taught. |
 | `unavailable` | The server couldn't confirm a save, as when its disk or memory is full. Try again later. |
 
+## Refusals in the log
+
+Many applications never look at a refusal, so the server logs each one to standard error, with its error, its sender and the start of its datagram. A datagram that gets no reply because it isn't a request is logged as `not_a_request`. A request that succeeds isn't logged.
+
+    refused bad_request from 127.0.0.1:5000: {"op":"report","message":"disk full","frame":["f"]}
+    refused not_a_request from [::1]:5000: hello
+    refused forbidden from 127.0.0.1:5000: {"op":"pin","token":...
+
+- A line shows at most 200 bytes of the datagram, and never ends inside a character. `...` follows if anything is left out.
+- Each control character, and each byte that isn't part of valid UTF-8, is shown as one `?`.
+- At most 20 of these lines are written in any one second, and the rest are dropped. The replies are the same either way.
+- **A line ends early to keep the token out of the log.** It stops after `"token":`, whether what follows is right or wrong. It also stops before the whole token anywhere else, written as it is, with JSON's escapes, or as ASCII in UTF-16. Outside `"token":`, a mistyped token or one in another encoding is shown like any other text, and so is any other secret in a message.
+
 ## How messages are grouped
 
 This is for a message that matches no taught template.
@@ -117,6 +130,11 @@ Of operators' requests:
 - Pinning, teaching and forgetting are only confirmed once they're saved.
 - The reply to a wrong token is the same whatever the right one is.
 
+Of the lines for refusals:
+- A datagram makes at most one, and none if it succeeds. The error that's handed to the log is the reply's, and the reply is the same whether the line is written or dropped.
+- What's shown of a datagram has no line feed, ESC or other ASCII control character, and at most 200 bytes besides the `...`.
+- The point where it's cut is never past the start of the token, if that's written as it is. That the text comes from before that point is only tested.
+
 ### Where the proofs stop
 
 They take the word of the library's store, that a change which succeeds is on disk and is read back. They say nothing of a request that panics or runs out of memory, which gets no reply. They're about one build, and take as given its splitting into words, its comparison of two words, its matching of a taught template, and the hashes by which it finds groups.
@@ -128,8 +146,9 @@ So these are only tested:
 - That numbers, pins and taught templates survive restarts, crashes and power cuts, and requests that race.
 - That a valid new message, pin or template is accepted, and what happens when the disk is slow or full, or memory is full. It's proved that memory is checked before each save, but not that the check leaves enough.
 - Datagrams, JSON and the `id`. The limits on sizes are checked on each request, and tested from both sides.
-- Reading the token, and that it isn't in the log, the data or other replies. Nothing tests how long a guess takes.
+- That each refusal gets its line, the line's exact text, and the limit of 20 in a second.
+- Reading the token, and that it isn't in the log, the data or other replies. That includes ending a line at `"token":`, or at an encoded token. Nothing tests how long a guess takes.
 
 ## The code
 
-In src/, `words` splits a message, `template` compares and widens, and `notation` writes a template out. `pattern` checks and matches a template that an operator wrote, and `taught` holds those and chooses among them. `state` holds the groups, the `taught_groups` and the `pins`. `datagrams` receives requests, `protocol` parses them and `service` carries them out, with `operator` to check the token and `memory` to keep room for answering. The `_laws` files hold proofs, and golden/ has data folders that earlier builds wrote.
+In src/, `words` splits a message, `template` compares and widens, and `notation` writes a template out. `pattern` checks and matches a template that an operator wrote, and `taught` holds those and chooses among them. `state` holds the groups, the `taught_groups` and the `pins`. `datagrams` receives requests, `protocol` parses them and `service` carries them out, with `operator` to check the token and `memory` to keep room for answering. `refusals` logs what's refused, and `excerpt` decides what such a line shows. The `_laws` files hold proofs, and golden/ has data folders that earlier builds wrote.
