@@ -132,7 +132,7 @@ Of operators' requests:
 
 Of the lines for refusals:
 - A datagram makes at most one, and none if it succeeds. The error that's handed to the log is the reply's, and the reply is the same whether the line is written or dropped.
-- What's shown of a datagram has no line feed, ESC or other ASCII control character, and at most 200 bytes besides the `...`.
+- What's shown of a datagram has no line feed, ESC or other ASCII control character, and at most 203 bytes, counting any `...`.
 - The point where it's cut is never past the start of the token, if that's written as it is. That the text comes from before that point is only tested.
 
 ### Where the proofs stop
