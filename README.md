@@ -110,14 +110,16 @@ Since teaching was added, memory counts as full 1 MB sooner, because the program
 
 ## What's proved
 
+In these rules, a word is whatever the server takes for one. That it finds the words a reader would see, and tells plain ones from values, isn't proved. So a pin can miss a word that has an invisible character or an unusual terminal code beside it, and different failures can share a number. REVIEWS.md has such cases.
+
 Of every answer to a report, from the parsed request to the reply that's handed to the JSON writer:
 - Filling the template with the values gives the message, byte for byte.
-- The answer agrees with what was on disk, or with a change that was saved first. Its values come from its group's blanks, and hold no pinned word.
+- The answer's group is on disk before it's sent. Its values come from that group's blanks, and hold no pinned word.
 - Messages that have the same number have the same frames. In a learned group, they have the same pinned words in the same places. In a taught one, they match the same template, with the same pinned words in each blank. A pin counts from when it's saved.
-- A message that has a number gets it again, even if nothing can be saved.
-- A message that's found to match taught templates goes to the one that ranks first, and changes no learned group. Finding which match, and counting their fixed bytes, is only tested.
-- A message only starts a group if it has none under its taught template, or if it matches none and no learned group accepts it.
-- If a learned template has a blank, some plain word of the message isn't in one, or else the message has frames and no plain word at all.
+- For as long as a message keeps its number, it gets that number again, even if nothing can be saved.
+- Of the taught templates that a message is found to match, the one with the most fixed text wins, and no learned group changes. Finding which match, and counting their fixed text, is only tested.
+- A message only starts a group if there's none for it yet: under its taught template if it matches one, and otherwise among the learned groups.
+- A learned template with a blank still has one of the message's plain words, unless the message has frames and no plain word at all.
 
 Of every change to the saved data, including any that's added later:
 - A message keeps its number until a word in one of its blanks is pinned, or a template that it matches is taught or forgotten. Teaching and forgetting don't touch the number that it has among the learned groups, or under any one template.
@@ -131,23 +133,23 @@ Of operators' requests:
 - The reply to a wrong token is the same whatever the right one is.
 
 Of the lines for refusals:
-- A datagram makes at most one, and none if it succeeds. The error that's handed to the log is the reply's, and the reply is the same whether the line is written or dropped.
-- What's shown of a datagram has no line feed, ESC or other ASCII control character, and at most 203 bytes, counting any `...`.
-- The point where it's cut is never past the start of the token, if that's written as it is. That the text comes from before that point is only tested.
+- A datagram makes at most one, and none if it succeeds. The reply is the same whether the line is written or dropped.
+- The excerpt that's made of a datagram has no line feed, ESC or other ASCII control character, and at most 203 bytes, counting any `...`. That the line shows this excerpt, and nothing else of the datagram, is only tested.
+- **That the token stays out of the log is only tested.** All that's proved of it is a size: if a datagram holds the token unencoded, its excerpt is at most 3 bytes longer than what comes before the token.
 
 ### Where the proofs stop
 
 They take the word of the library's store, that a change which succeeds is on disk and is read back. They say nothing of a request that panics or runs out of memory, which gets no reply. They're about one build, and take as given its splitting into words, its comparison of two words, its matching of a taught template, and the hashes by which it finds groups.
 
 So these are only tested:
-- **That numbers outlast an upgrade.** Data folders from earlier builds have to give the answers that they gave then. Splitting, terminal codes included, is held to a model, and to fingerprints of how the first release treated each character.
+- **That numbers outlast an upgrade.** Data folders from earlier builds have to give the answers that they gave then. Splitting, terminal codes included, is held to a model that knows 13 characters. For the rest, the tests mostly check that each is treated as in the first release, and not that this is right.
 - **That the grouping is as described above,** against a model that shares no code with it. That includes lookalikes, with and without frames, and when a catch-all starts. The limits behind `crowded` have tests of their own.
 - **That teaching is as described above,** against a model that tries every filling of every template. That includes which messages match, where their blanks fall, that a blank has the same words alone as in its message, the reply's template, and that the earlier numbers come back with the earlier templates. Which templates can be taught, the list and the limits have tests of their own.
 - That numbers, pins and taught templates survive restarts, crashes and power cuts, and requests that race.
 - That a valid new message, pin or template is accepted, and what happens when the disk is slow or full, or memory is full. It's proved that memory is checked before each save, but not that the check leaves enough.
 - Datagrams, JSON and the `id`. The limits on sizes are checked on each request, and tested from both sides.
-- That each refusal gets its line, the line's exact text, and the limit of 20 in a second.
-- Reading the token, and that it isn't in the log, the data or other replies. That includes ending a line at `"token":`, or at an encoded token. Nothing tests how long a guess takes.
+- That each refusal gets its line, the line's exact text, its error included, and the limit of 20 in a second.
+- Reading the token, and that it isn't in the log, the data or other replies, though a report that holds it is saved like any other. That includes ending a line at `"token":`, or at an encoded token. Nothing tests how long a guess takes.
 
 ## The code
 
