@@ -31,7 +31,7 @@ The documents allow most of these, but each could hurt a user. I saw them all.
 - **Only codes that begin with `ESC[` are punctuation.** `tput sgr0` on xterm prints `ESC(B ESC[m`, and with that at their end, `connection refused` and `connection reset` share a group. Pinned words share one too if they come straight after `ESC(B`, or are the text of a terminal link (`ESC]8;;…`). Rule 2 says "colored or not".
 - **A flood can still fill the disk with log lines.** Once memory is full, which any sender can bring about, each new failure writes `can't save a change: memory is full`, with no limit. One sender got 99,864 such lines (3.6 MB) in under 2 seconds, beside 40 `refused` lines. The ticket said to leave that line alone.
 - **Secrets can reach the log and the data.** A refused `{"op":"pin","Token":"…"}` logs a token that has one wrong letter, and a refused report logs any password in its first 200 bytes. A report whose message holds the real token is saved with it, though rule 6 says that it's never saved.
-- **Numbers can be given out again with no warning that they were,** if the data is cut short after a crash, even with `DATA_THERE=1`. Also, when I swapped the folder for a fresh copy while the server ran, it confirmed one more group, 51, before it began to say `unavailable`. After a restart, 51 went to another failure.
+- **Numbers can be given out again** if the data is cut short after a crash, even with `DATA_THERE=1`. With 33 of 50 groups cut off, the log only said that 52 bytes were being removed. Also, when I swapped the folder for a fresh copy while the server ran, it confirmed one more group, 51, before it began to say `unavailable`. After a restart, 51 went to another failure.
 - **One Chinese fault can block others.** `用户X不存在`, with a Chinese name for X, took 2,000 numbers even with `用户{}不存在` taught. Then the unrelated `磁盘已满`, from the same frames, was `crowded`.
 - **Different failures mix after 20 groups with the same frames.** `connection refused` and `connection reset` then share `connection {}`, and `5 ORA-00001` and `99 ORA-00942` share a catch-all. Pinning `timeout` and `denied` doesn't part `db.timeout` from `db.denied`.
 - **Over IPv6, a datagram of more than 65,507 bytes gets no reply and no `refused` line,** even if it's a valid report. README.md doesn't give that limit.
