@@ -305,6 +305,47 @@ test "a terminal code is punctuation, unless it's unfinished" {
   })
 }
 
+const warning = "\u{26a0}\u{fe0f}"
+
+test "a pin holds for a word that has something invisible beside it" {
+  form = each(
+    "{warning}W while reading file",
+    "\u{feff}W while reading file",
+    "call to db failed: W\u{200b}",
+    "call to db failed: \u{2068}W\u{2069}",
+    "call to db failed: \u{1b}(BW",
+    "call to db failed: \u{1b}]8;;http://x/y\u{1b}\\W\u{1b}]8;;\u{1b}\\",
+  )
+
+  with_server(() => {
+    for word in ["timeout", "denied"] { expect field(pin(word), "pinned") == word }
+
+    answers =
+      ["timeout", "denied", "slow", "busy"].map(word => answer_to(form.replace("W", word), []))
+    expect answers.map(answer => answer.group) == [1, 2, 3, 3]
+    expect answers[3].values == ["busy"]
+  })
+}
+
+test "something invisible is no word for two failures to have in common" {
+  with_server(() => {
+    for at, message in [
+      "{warning} connection refused",
+      "{warning} connection reset",
+      "{warning} ORA-00942",
+      "{warning} ORA-00001",
+      "connection refused\u{1b}(B\u{1b}[m",
+      "connection reset\u{1b}(B\u{1b}[m",
+    ] {
+      expect group_of(message) == at + 1
+    }
+
+    expect field(send(about("teach", warning + ` {}`)), "error") == "bad_request"
+    for word in ["a\u{200c}b", "cafe\u{301}"] { expect field(pin(word), "pinned") == word }
+    expect field(pin("timeout\u{200b}"), "error") == "bad_request"
+  })
+}
+
 test "only an operator can pin" {
   with_server(() => {
     for guess in ["", token[1..], "{token}0"] {
