@@ -66,6 +66,37 @@ test "pins keep messages apart, even in groups that mixed them before" (
   }
 }
 
+// None of these shows as a letter, so a reader sees a word beside one as it is.
+table Unseen    | text: Str {
+  emoji         | "\u{26a0}\u{fe0f}"
+  keycap        | "#\u{fe0f}\u{20e3}"
+  marked_space  | " \u{301}"
+  byte_order    | "\u{feff}"
+  zero_width    | "\u{200b}"
+  direction     | "\u{2068}"
+  joiner        | "\u{200d}"
+  soft_hyphen   | "\u{ad}"
+  tag           | "\u{e0067}"
+  color         | "\u{1b}[31m"
+  character_set | "\u{1b}(B"
+  terminator    | "\u{1b}\\"
+}
+
+test "whatever unseen things are around pinned words, their messages never share a group" (
+  before: List<Unseen>,
+  after: List<Unseen>,
+  is_taught: Bool,
+) {
+  var state = State {}
+  if is_taught { state.teach(`call to db failed: {}`) }
+  pinned = ["timeout", "denied", "404", "超时", "cafe\u{301}"]
+  for word in pinned { state.pin(word) }
+
+  (start, end) = (before.map(it => it.text).join(""), after.map(it => it.text).join(""))
+  numbers = pinned.map(word => state.number_for("call to db failed: {start}{word}{end}"))
+  expect numbers == [1, 2, 3, 4, 5]
+}
+
 fn expect_grouped_as_modeled(steps: [model.Step]) {
   var state = State {}, expected = model.Model()
   for step in steps {

@@ -20,6 +20,7 @@ fn word_spans(message: Str) -> List<Span> {
 }
 
 fn is_terminal_code(run: [u8]) -> Bool {
+  if run == "\u{1b}(B".bytes or run == "\u{1b}\\".bytes { return true }
   run is [0x1b, '[', .., last]
     and last.is_letter()
     and run[2..run.size - 1].all(byte => "0123456789;:?".bytes.has(byte))
@@ -162,6 +163,11 @@ const scraps: List<Text> = [
   "[",
   "\u{1b}[",
   "\u{1b}[5;m",
+  "\u{1b}(",
+  "\u{1b}(B",
+  "\u{1b}\\",
+  "\u{301}",
+  "\u{200c}",
 ]
 
 fn drawn_text(edit rng: random.Rng, most: Int) -> Text {

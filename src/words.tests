@@ -33,7 +33,7 @@ test "words and gaps are never empty, and make up the message" (message: Text) {
 }
 
 test "each word of a message is also a word on its own, so it can be pinned" {
-  parts = ["a", "5", "-", ".", "'", " ", "用"]
+  parts = ["a", "5", "-", ".", "'", " ", "用", "\u{301}", "\u{200c}", "\u{fe0f}"]
   for a in parts {
     for b in parts {
       for c in parts {
@@ -58,9 +58,56 @@ fn words_of(message: Str) -> List<Piece> { split(message).filter(each => each.ki
 test "a terminal code leaves the same words as a comma would, so pins still match" (
   parts: List<List<Sample>>,
 ) {
-  code = "\u{1b}[" + each("m", "K", "31m", "01;31m", "38:5:196m", "?25l")
+  code = "\u{1b}" + each("[m", "[K", "[31m", "[01;31m", "[38:5:196m", "[?25l", "(B", `\`)
   between = parts.map(part => part.map(sample => sample.text).join(""))
   expect words_of(between.join(code)) == words_of(between.join(","))
+}
+
+// Returns every character that's in one of these categories of Unicode's.
+fn characters(labels: [Str]) -> List<Char> {
+  var found = List<Char>()
+  for code in u32(0)..=0x10_ffff {
+    if Char.of(code) is some(c) and labels.has(unicode.category(c).label) { found.push(c) }
+  }
+
+  found
+}
+
+fn is_selector(c: Char) -> Bool { 0xfe00 <= Int(c) <= 0xfe0f }
+
+// Returns the words of a message that has `text` in place of each X, with X for it in them too.
+fn words_with(message: Str, text: Str) -> List<Piece> {
+  words_of(message.replace("X", text))
+    .map(word => { Piece { ..word, text: word.text.replace(text, "X") } })
+}
+
+test "every format character and variation selector leaves the words that a comma or a dot would" {
+  invisible = characters(["Cf"]) + characters(["Mn"]).filter(c => is_selector(c))
+  expect invisible.size > 180
+  for c in invisible {
+    visible = if Int(c) is 0xad | 0x200c | 0x200d { "." } else { "," }
+    for message in ["X", "Xa", "aX", "aXa", "aXXa", "5X5", "用X用", "aX用", "-X5", "'XaX'"] {
+      expect words_with(message, "{c}") == words_with(message, visible)
+    }
+  }
+}
+
+test "every other mark belongs with the character before it" {
+  marks = characters(["Mn", "Mc", "Me"]).filter(c => not is_selector(c))
+  expect marks.size > 2_000
+  for mark in marks {
+    for (message, expected) in [
+      ("Xa", "a"),
+      ("aXX b", "aXX b"),
+      ("a Xb", "a b"),
+      ("aX.Xb.X", "aX.Xb"),
+      ("用X用Xa", "用X用X a"),
+      ("5\u{fe0f}Xa", "5 a"),
+      ("\u{1b}[mXa", "a"),
+    ] {
+      expect words_with(message, "{mark}").map(word => word.text).join(" ") == expected
+    }
+  }
 }
 
 // ## Splitting must never change
@@ -68,24 +115,31 @@ test "a terminal code leaves the same words as a comma would, so pins still matc
 // Saved templates are made of pieces, so a message that's split in a new way loses its number.
 
 // One character of each sort that NOTES.md and README.md tell apart.
-table Sample | text: Str | in_word: Bool | joins: Bool | is_data: Bool {
-  letter     | "a"       | true          | false       | false
-  digit      | "5"       | true          | false       | true
-  slash      | "/"       | true          | false       | true
-  underscore | "_"       | true          | false       | false
-  han        | "用"      | true          | false       | false
-  space      | " "       | false         | false       | false
-  quote      | "\""      | false         | false       | false
-  apostrophe | "'"       | false         | true        | false
-  dot        | "."       | false         | true        | false
-  minus      | "-"       | false         | true        | false
-  escape     | "\u{1b}"  | false         | false       | false
-  bracket    | "["       | false         | false       | false
-  semicolon  | ";"       | false         | false       | false
+table Sample | text: Str  | in_word: Bool | joins: Bool | is_data: Bool {
+  letter     | "a"        | true          | false       | false
+  digit      | "5"        | true          | false       | true
+  slash      | "/"        | true          | false       | true
+  underscore | "_"        | true          | false       | false
+  han        | "用"       | true          | false       | false
+  space      | " "        | false         | false       | false
+  quote      | "\""       | false         | false       | false
+  apostrophe | "'"        | false         | true        | false
+  dot        | "."        | false         | true        | false
+  minus      | "-"        | false         | true        | false
+  escape     | "\u{1b}"   | false         | false       | false
+  bracket    | "["        | false         | false       | false
+  semicolon  | ";"        | false         | false       | false
+  paren      | "("        | false         | false       | false
+  capital_b  | "B"        | true          | false       | false
+  backslash  | "\\"       | true          | false       | true
+  selector   | "\u{fe0f}" | false         | false       | false
+  joiner     | "\u{200c}" | false         | true        | false
+  mark       | "\u{301}"  | false         | false       | false
 }
 
 fn is_terminal_code(run: [Sample]) -> Bool {
-  run is [:escape, :bracket, .., :letter]
+  if run is [:escape, :paren, :capital_b] | [:escape, :backslash] { return true }
+  run is [:escape, :bracket, .., :letter | :capital_b]
     and run[2..run.size - 1].all(sample => sample is :digit | :semicolon)
 }
 
@@ -109,19 +163,28 @@ fn is_in_word(message: [Sample], at: Int) -> Bool {
     or (message[at] == :minus and after == :digit)
 }
 
+// For each character, returns whether it's in a word, and whether that's a Chinese one. A mark is
+// like the character before it, and its neighbors don't notice it.
+fn places(message: [Sample]) -> List<(Bool, Bool)> {
+  unmarked = message.filter(sample => sample != :mark)
+  List.filled_by(message.size, at => {
+    own = message[..=at].count(sample => sample != :mark) - 1
+    if own < 0 { (false, false) } else { (is_in_word(unmarked, own), unmarked[own] == :han) }
+  })
+}
+
 // A model of `split`, which shares no code with it.
 fn expected_pieces(sent: [Sample]) -> List<Piece> {
   message = as_punctuation(sent)
+  place = places(message)
   var pieces = List<Piece>(), start = 0
   for end in 1..=message.size {
-    goes_on = end < message.size
-      and is_in_word(message, end) == is_in_word(message, start)
-      and (message[end] == :han) == (message[start] == :han)
-    if goes_on { continue }
+    if place.get(end) == place[start] { continue }
 
+    (in_word, _) = place[start]
     run = message[start..end]
     is_quoted = [start - 1, end].all(at => message.get(at) is some(:quote | :apostrophe))
-    kind: Kind = if not is_in_word(message, start) {
+    kind: Kind = if not in_word {
       :gap
     } else if is_quoted or run.any(sample => sample.is_data) {
       :value
@@ -167,11 +230,12 @@ test "a message of any length is split as the model says" (message: List<Sample>
 }
 
 // Returns a hash of how each of these characters is split: alone, inside a word, as either quote,
-// as a sign and as a digit.
+// as a sign and as a digit. It leaves out marks and format characters, which are tested above.
 fn fingerprint(first: u32, last: u32) -> Text {
   var hash = sha256.Sha256.new()
   for code in first..=last {
     c = Char.of(code) else continue
+    if unicode.category(c).label is "Cf" | "Mn" | "Mc" | "Me" { continue }
     for found in split("{c} a{c}a {c}a' 'a{c} {c}5 -{c}") { hash.add("{found.kind}:{found.text}|") }
   }
 
@@ -183,8 +247,8 @@ fn fingerprint(first: u32, last: u32) -> Text {
 // assigned.
 test fingerprint {
   0, 0x7f            => "3627378910df5b04"
-  0x80, 0xffff       => "07ec45b0a17c011a"
-  0x1_0000, 0x1_ffff => "12a25c3f688be0b9"
+  0x80, 0xffff       => "c9076b79e3b1d649"
+  0x1_0000, 0x1_ffff => "089828810fcb0e1f"
   0x2_0000, 0x3_ffff => "e395ad13e2d4e2fd"
-  0xe_0000, 0xe_0fff => "c9650a3ff2b19c54"
+  0xe_0000, 0xe_0fff => "b91601b051b99532"
 }
