@@ -6,7 +6,7 @@
 
 ## Rules that must always hold
 1. Taught or learned, filling the template that I get back with the values that I get back gives my message exactly.
-2. A pinned word never becomes a blank, no value holds one, and messages with different pinned words never share a group, colored or not.
+2. A pinned word never becomes a blank, no value holds one, and messages with different pinned words never share a group, whatever terminal codes or invisible punctuation stand around them.
 3. A group number is never given to another failure, even after a restart, a power cut or an upgrade, or while its template is forgotten.
 4. The same message with the same frames always gets the same number, unless a word in one of its blanks has been pinned since, or a template that it matches has been taught or forgotten. With the same templates and pins as at an earlier time, it gets the number that it got then. So it's safe to send a report again. The only exceptions are the upgrades that README.md lists.
 5. Different failures stay apart: messages with different frames never share a group, a taught template has a word outside its blanks, and a learned one keeps a plain word or has no blank. The one exception is a catch-all, which has frames and never takes a plain word.
@@ -17,11 +17,12 @@
 - Messages that had a word in a blank move to another group when it's pinned, and the old number stays with the rest.
 - Frames are compared exactly, and in order. An application that wants its numbers to outlast a new release should leave line numbers out of its frames.
 - There's no quota for each sender, so one can fill memory and keep every new failure from getting a number until the limit is raised. It can also keep the server busy, since a report can take tens of milliseconds where its shape is nearly full, and a few hundred if it nearly matches hundreds of long taught templates.
-- An unfinished terminal code, such as `ESC[31`, is split like any other text. A code ends a word as a comma would, so `'ESC[1mkey'` isn't alone in its quotes.
+- An unfinished terminal code, such as `ESC[31`, is split like any other text. A code or invisible punctuation ends a word as a comma would, so `'ESC[1mkey'` isn't alone in its quotes. Nor is a word whose opening quote has a mark on it.
+- A terminal link's address is split like any other text, so its words are the message's.
 - After an upgrade, a colored message's old group still takes the same message with its code unfinished: the old group of `a ESC[31m` takes `a ESC[31`. No other message can get such a number.
 - Values don't count toward "the same places" of lookalikes. Only the places where a plain word would vary are compared and opened, and values then vary as in any group. A blank counts among the groups, but is never their "one same word".
 - If several sets of places can open, it's the one that first had enough lookalikes, going from the oldest group.
-- `_`, `/`, `\`, `@` and `%` are part of a word. So are `.`, `-`, `+` and an apostrophe inside one, and a sign before a digit.
+- `_`, `/`, `\`, `@` and `%` are part of a word. So are `.`, `-`, `+` and an apostrophe inside one, and a sign before a digit. A mark on any of these, or on their neighbors, makes no difference to that.
 - A run of Chinese or Japanese letters is one word, apart from any digits or Latin letters beside it.
 - A learned blank holds exactly one word, so `Mary Ann` in place of `Mary` leads to another group.
 - Groups are numbered from 1, and never merge or expire. A group's template can change between replies, so identify it by its number.

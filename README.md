@@ -54,7 +54,10 @@ Many applications never look at a refusal, so the server logs each one to standa
 
 This is for a message that matches no taught template.
 
-A message is split into words at spaces and punctuation. A terminal code, such as a color, is punctuation: ESC, `[`, any run of digits, `;`, `:` and `?`, and one ASCII letter. A word is a *value* if it has a digit, `/`, `\` or `@`, or stands alone in quotes. Any other word is *plain*.
+A message is split into words at spaces and punctuation. A word is a *value* if it has a digit, `/`, `\` or `@`, or stands alone in quotes. Any other word is *plain*.
+- A terminal code, such as a color, is punctuation. It's `ESC(B`, `ESC\`, or `ESC[` with any run of digits, `;`, `:` and `?`, and then one ASCII letter.
+- U+FE00 to U+FE0F, one of which is in `⚠️`, are punctuation. So are all format characters (Unicode's category Cf), such as a zero-width space or a byte order mark. U+00AD, U+200C and U+200D join the parts of a word, as `.` does.
+- Any other mark (category M), such as an accent, belongs with the character before it, in a word or in punctuation. At a message's start it's punctuation.
 
 A message joins the oldest group that has the same frames, spaces and punctuation, and a template that's close enough. Otherwise it starts a new group.
 - Values may vary freely, as long as one plain word stays.

@@ -60,9 +60,16 @@ fn with_terminal_codes_masked(message: Str) -> Text {
 
 // Returns the offset just past the terminal code that begins at `start`, if one does.
 fn terminal_code_end(text: Str, start: Int) -> Int? {
-  if text[start] != 0x1b or text.get(start + 1) != '[' { return none }
-  last = text.bytes.skip(start + 2, code_parameters)
-  if (try text.get(last)).is_letter() { last + 1 } else { none }
+  if text[start] != 0x1b { return none }
+  match text.bytes[start + 1..] {
+    ['[', ..] => {
+      last = text.bytes.skip(start + 2, code_parameters)
+      if (try text.get(last)).is_letter() { last + 1 } else { none }
+    }
+    ['(', 'B', ..] => start + 3
+    ['\\', ..] => start + 2
+    else => none
+  }
 }
 
 // For each offset in the message, its end included, returns whether a cut there would leave every
@@ -95,33 +102,46 @@ fn kind_of(before: Str, text: Str, after: Str) -> Kind {
 
 // Returns the byte offset of each piece but the first.
 fn boundaries(message: Str) -> List<Int> {
-  chars = message.char_list()
-  var offsets = List<Int>(), offset = 0
-  var previous: Class? = none
-  for at, c in chars {
+  // A mark belongs with the character before it, so it starts no piece and is nobody's neighbor.
+  chars = message.char_list().filter(c => not is_mark(c))
+  var offsets = List<Int>(), at = 0, previous = Class.gap
+  for (offset, c) in unicode.char_indices(message) {
+    if is_mark(c) { continue }
     class = if joins_word(chars.get(at - 1), c, chars.get(at + 1)) { :spaced } else { class_of(c) }
-    if at > 0 and previous != class { offsets.push(offset) }
+    if offset > 0 and previous != class { offsets.push(offset) }
     previous = class
-    offset += c.utf8_size()
+    at += 1
   }
 
   offsets
 }
 
-// Some punctuation belongs to a word, as in 10.0.0.1, can't, read-only and -5.
+// Some punctuation belongs to a word, as in 10.0.0.1, can't, read-only and -5. So do the soft
+// hyphen and the two joiners, which can't be seen.
 fn joins_word(before: Char?, c: Char, after: Char?) -> Bool {
-  if c is not '.' | '\'' | '’' | '-' | '+' { return false }
+  if c is not '.' | '\'' | '’' | '-' | '+' | '\u{ad}' | '\u{200c}' | '\u{200d}' { return false }
   next = after else return false
   is_sign = c is '-' | '+' and next.is_digit()
   is_sign or (before is some(last) and class_of(last) is :spaced and class_of(next) is :spaced)
 }
 
+// Returns the class that a character has by itself.
 fn class_of(c: Char) -> Class {
   if c is '_' | '/' | '\\' | '@' | '%' { return :spaced }
-  if unicode.is_punctuation_or_symbol(c) { return :gap }
+  if unicode.is_punctuation_or_symbol(c) or is_mark_or_format(c) { return :gap }
   if unicode.category(c) is :space_separator | :line_separator | :paragraph_separator | :control {
     return :gap
   }
 
   if unicode.script(c) is :han | :hiragana | :katakana or c == 'ー' { :unspaced } else { :spaced }
+}
+
+fn is_mark_or_format(c: Char) -> Bool {
+  unicode.category(c) is :nonspacing_mark | :spacing_mark | :enclosing_mark | :format
+}
+
+// Unicode counts the variation selectors as marks too, but here they're ordinary punctuation.
+fn is_mark(c: Char) -> Bool {
+  unicode.category(c) is :nonspacing_mark | :spacing_mark | :enclosing_mark
+    and c is not '\u{fe00}'..='\u{fe0f}'
 }
