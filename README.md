@@ -101,9 +101,12 @@ Its messages then go to the next template that matches, or back to the learned g
 
 ## Upgrading
 
-An upgrade keeps each message's number, with two exceptions:
+An upgrade keeps each message's number, with these exceptions:
 - **A message that has a terminal code may get a new number once,** when you upgrade from a build that split such codes into words. Its old number goes to no other failure. If you pinned a word like `31mtimeout`, pin `timeout` too.
+- **So may a message whose words or values have changed,** when you upgrade from a build that took invisible characters, `ESC(B` or `ESC\` for parts of words.
 - If a build has newer Unicode tables, a message with a newly assigned character may get a new number.
+
+Saved pins and taught templates go on working, with their numbers. But one that's no longer valid, such as `⚠️ {}`, matches nothing. A template whose words have changed is saved again at the first start, and the server doesn't start if it can't do that. If you go back to the earlier build, such a template may match nothing there until you forget it and teach it again.
 
 Groups stay as an earlier build left them. One that was opened too widely, such as `user {} {} {} {}`, goes on taking what fits it until you pin the words that tell those failures apart. Frames and punctuation that have reached 2,000 groups or 4 MB stay `crowded`.
 

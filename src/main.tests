@@ -1221,3 +1221,64 @@ test "groups that today's rules wouldn't start keep their messages, and count to
     }
   })
 }
+
+// This build was taught `⚠️ bad payload {}` and `⚠️ {}`, and gave the messages below groups 1 to 4.
+const before_invisible_punctuation = embed "golden/before-invisible-punctuation/"
+
+test "a saved template keeps its number, but matches nothing if it's no longer valid" {
+  with_server(files: before_invisible_punctuation, () => {
+    for _ in 0..2 {
+      expect group_of("{warning} bad payload x") == 1
+      expect group_of("disk full") == 2
+      expect group_of("call to db failed: timeout\u{200b}") == 5
+      expect group_of("{warning} no route") == 6
+      expect templates() == [warning + ` bad payload {}`, warning + ` {}`]
+
+      power_loss()
+      start([])
+    }
+  })
+}
+
+// This build pinned U+200B, "denied" with U+200B after it, and "404". It was taught `got {}`,
+// `ESC(B {}`, `x {}` with U+16FF0 after it, and the templates of groups 1 to 3. It gave out:
+//
+//     1 ⚠️timeout in {}    5 got 404                              9 文件“{}”丢失
+//     2 ESC(Bfailed {}     6 call to db failed: denied<200B>     10 文件“a.txt”{}“docs”
+//     3 ｻｰﾊﾞｰ停止 {}       7 call to db failed: slow             11 ｻｰﾊﾞｰ{}
+//     4 got {}             8 cafe<0301> a<200C>b
+const before_new_words = embed "golden/before-new-words/"
+
+test "saved templates whose words have changed keep their numbers, and are only saved again once" {
+  with_server(files: before_new_words, () => {
+    for _ in 0..2 {
+      expect group_of("{warning}timeout in the cache") == 1
+      expect group_of("\u{1b}(Bfailed once more") == 2
+      expect group_of("ｻｰﾊﾞｰ停止 the cache") == 3
+      expect group_of("cafe\u{301} a\u{200c}b") == 8
+
+      power_loss()
+      scenarios.main_host().edit_disk(disk => { disk.free_bytes = 0 })
+      start([])
+    }
+  })
+}
+
+test "whatever fails in the first start after an upgrade, a saved template keeps its number" {
+  with_server(() => {
+    send_sigterm()
+    scenarios.main_host().edit_disk(disk => {
+      for (path, contents) in before_new_words { disk.files[path] = copy contents }
+    })
+
+    number = simulate(() => {
+      start([])
+      group_of("\u{1b}(Bfailed once more")
+    })
+
+    expect number is none or number == 2
+    power_loss()
+    start([])
+    expect group_of("\u{1b}(Bfailed once more") == 2
+  })
+}

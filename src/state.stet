@@ -287,6 +287,12 @@ pub fn State.forget(edit self, template: Pattern) {
   @taught.remove(template)
 }
 
+pub fn State.refile_outdated_templates(edit self) {
+  claim identical(self, State { ..old self, taught: @taught })
+
+  @taught.refile_outdated()
+}
+
 pub data Crowded {}
 
 // Roughly how many bytes a group takes.

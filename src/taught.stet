@@ -44,13 +44,34 @@ pub fn Taught.add(edit self, template: Pattern) {
   if @would_add(template) { @lessons.insert(template, @new_lesson(template)) }
 }
 
-// Any word would do as the cue. The least used one keeps similar templates from sharing it.
-fn Taught.new_lesson(self, template: Pattern) -> Lesson {
-  parts = notation.fixed_parts(template) else panic("a pattern has no stray brace")
-  fixed_words = pattern.fixed_words(template) else panic("a pattern's blanks are whole words")
-  cue = fixed_words.min_by(word => (@lessons.count_by(it => it.cue, word), -word.size))
-    else panic("a pattern has a word")
-  Lesson { cue, words: Set.of(fixed_words).keys(), fixed_size: parts.sum(part => part.size) }
+// Any word would do as the cue. The least used one keeps similar templates from sharing it. A
+// template with no words gets an empty cue, which no message has.
+fn Taught.new_lesson(self, template: Text) -> Lesson {
+  parts = notation.fixed_parts(template) else panic("a taught template has no stray brace")
+  needed = distinct_words(template)
+  cue = needed.min_by(word => (@lessons.count_by(it => it.cue, word), -word.size)) else ""
+  Lesson { cue, words: needed, fixed_size: parts.sum(part => part.size) }
+}
+
+// A template that an earlier build was taught has no words if it's no longer valid.
+fn distinct_words(template: Str) -> List<Text> {
+  Set.of(pattern.fixed_words(template) else []).keys()
+}
+
+// Returns the templates in which an earlier build found other words than this one does.
+pub fn Taught.outdated(self) -> List<Text> {
+  @lessons.all().filter_map(row => {
+    if row.value().words == distinct_words(row.key()) { none } else { row.key() }
+  })
+}
+
+pub fn Taught.refile_outdated(edit self) {
+  // Nothing is taught or forgotten.
+  claim every template: Text { @has(template) == (old self).has(template) }
+
+  for template in @outdated() {
+    if @has(template) { @lessons.put(template, @new_lesson(template)) }
+  }
 }
 
 pub fn Taught.remove(edit self, template: Pattern) { @lessons.remove(template) }

@@ -1,0 +1,2 @@
+
+2718700842 2597 10 2 1847

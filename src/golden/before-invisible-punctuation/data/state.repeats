@@ -1,0 +1,1 @@
+žc¼aþå+´Ó¹ÉÅ…uN#)×ì¯«yL‡ýti°G]PîŸ

@@ -1,0 +1,2 @@
+
+3541861163 4578 27 2 1847
