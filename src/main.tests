@@ -1282,3 +1282,16 @@ test "whatever fails in the first start after an upgrade, a saved template keeps
     expect group_of("\u{1b}(Bfailed once more") == 2
   })
 }
+
+test "a saved pin holds, but matches nothing if it's no longer a word" {
+  with_server(files: before_new_words, () => {
+    expect answer_to("got a 404", []) == grouped(5, `got {}404`, ["a "])
+    for value in ["\u{200b}", "用\u{200b}用", "denied\u{200b}"] {
+      expect answer_to("got {value}", []) == grouped(4, `got {}`, [value])
+    }
+
+    // The group that such a pin kept apart still takes no other group's messages.
+    expect group_of("call to db failed: slow") == 7
+    expect group_of("call to db failed: denied\u{200b}") == 12
+  })
+}

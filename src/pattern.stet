@@ -108,7 +108,7 @@ pub fn Match.pinned_words(self, pins: Pins) -> List<PinnedWord> {
     for at, piece in pieces {
       invariant found == @pinned_in_first(blank, pins) + pinned_among(pieces, at, blank, pins)
 
-      if pins.has(piece.text) { found.push(PinnedWord { blank, word: piece.text }) }
+      if pins.has_piece(piece) { found.push(PinnedWord { blank, word: piece.text }) }
     }
   }
 
@@ -144,7 +144,7 @@ fn write_blank(edit written: Written, pieces: [Piece], pins: Pins) {
 
   var start = 0
   for at, piece in pieces {
-    invariant 0 <= start <= at and every each in start..at { not pins.has(pieces[each].text) }
+    invariant 0 <= start <= at and every each in start..at { not pins.has_piece(pieces[each]) }
     invariant if (old written).message() is some(before) {
       written.message() == before + words.joined(pieces[..start])
     }
@@ -153,7 +153,7 @@ fn write_blank(edit written: Written, pieces: [Piece], pins: Pins) {
       (old written).values.has(value) or is_unpinned_run(value, pieces, pins)
     }
 
-    if not pins.has(piece.text) { continue }
+    if not pins.has_piece(piece) { continue }
     proof joined_in_two(pieces, start, at)
     if start < at { written.add_blank(words.join(pieces[start..at])) }
     written.add_text(piece.text)

@@ -24,7 +24,7 @@ spec fn is_unpinned_run(value: Text, pieces: [Piece], pins: Pins) -> Bool {
   any start in 0..=pieces.size {
     any end in start..=pieces.size {
       value.bytes == words.joined(pieces[start..end])
-        and every at in start..end { not pins.lists(pieces[at].text) }
+        and every at in start..end { not pins.lists(pieces[at]) }
     }
   }
 }
@@ -39,15 +39,15 @@ pub spec fn Match.has_unpinned(self, values: [Text], pins: Pins) -> Bool {
 // No pin is ever removed, so a word whose pin differs has been pinned since.
 pub spec fn Match.has_new_pin(self, earlier: Pins, later: Pins) -> Bool {
   any blank in @blanks {
-    any piece in blank { later.lists(piece.text) != earlier.lists(piece.text) }
+    any piece in blank { later.lists(piece) != earlier.lists(piece) }
   }
 }
 
 // The pinned words among the first `end` pieces of one blank.
 spec fn pinned_among(pieces: [Piece], end: Int, blank: Size, pins: Pins) -> [PinnedWord] {
   if end <= 0 or end > pieces.size { return [] }
-  (before, word) = (pinned_among(pieces, end - 1, blank, pins), pieces[end - 1].text)
-  if pins.lists(word) { before + [PinnedWord { blank, word }] } else { before }
+  (before, piece) = (pinned_among(pieces, end - 1, blank, pins), pieces[end - 1])
+  if pins.lists(piece) { before + [PinnedWord { blank, word: piece.text }] } else { before }
 }
 
 spec fn Match.pinned_in_first(self, count: Int, pins: Pins) -> [PinnedWord] {
@@ -65,7 +65,7 @@ pub spec fn Match.arrangement(self, pins: Pins) -> [PinnedWord] {
 
 proof fn same_in_first(found: Match, count: Int, a: Pins, b: Pins) {
   require every blank in found.blanks {
-    every piece in blank { a.lists(piece.text) == b.lists(piece.text) }
+    every piece in blank { a.lists(piece) == b.lists(piece) }
   }
 
   claim found.pinned_in_first(count, a) == found.pinned_in_first(count, b)

@@ -1,6 +1,6 @@
 // The words that operators have said must never become blanks.
 import server/store
-import ./words
+import ./words { Piece }
 
 const max_word_size = 1_024
 
@@ -17,7 +17,12 @@ pub fn Pins.new() -> Pins { Pins {} }
 
 pub fn Pins.has(self, word: Text) -> Bool { @pinned.has(word) }
 
-pub spec fn Pins.lists(self, word: Text) -> Bool { @pinned.row(word) is not none }
+// What an earlier build pinned as a word may be punctuation now, and then it matches nothing.
+pub fn Pins.has_piece(self, piece: Piece) -> Bool { piece.kind is not :gap and @has(piece.text) }
+
+pub spec fn Pins.lists(self, piece: Piece) -> Bool {
+  piece.kind is not :gap and @pinned.row(piece.text) is not none
+}
 
 pub spec fn Pins.has_none_of(self, texts: [Text]) -> Bool {
   every text in texts { @pinned.row(text) is none }
