@@ -27,7 +27,7 @@
 - A learned blank holds exactly one word, so `Mary Ann` in place of `Mary` leads to another group.
 - Groups are numbered from 1, and never merge or expire. A group's template can change between replies, so identify it by its number.
 - Pinning a word again, teaching a template again and forgetting one that isn't taught all succeed, and change nothing, even if nothing can be saved.
-- An invalid word or template is `bad_request` even if the token is wrong too. That includes forgetting a template that could never be taught.
+- An invalid word or template is `bad_request` even if the token is wrong too. That includes forgetting a template that could never be taught. One that only an earlier build could be taught, such as `⚠️ {}`, is forgotten like any other, whether or not it's taught.
 - Toward a taught template's 4 MB, each group counts its frames, the template and the pinned words in its blanks, with 16 bytes more for each. The rest of the message isn't saved. Groups that a later pin has emptied still count.
 - Forgetting a template makes room among the 500, but its groups stay on disk and in memory.
 - While the disk or memory is full, a message that needs no new group and no widening is still answered. Memory counts as full 7 MB short of 70% of its limit, to leave room for that. Changes that are waiting for the disk count too, so a flood can get `unavailable` sooner.

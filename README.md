@@ -106,7 +106,7 @@ An upgrade keeps each message's number, with these exceptions:
 - **So may a message whose words or values have changed,** when you upgrade from a build that took invisible characters, `ESC(B` or `ESC\` for parts of words.
 - If a build has newer Unicode tables, a message with a newly assigned character may get a new number.
 
-Saved pins and taught templates go on working, with their numbers. But one that's no longer valid, such as `⚠️ {}`, matches nothing. A template whose words have changed is saved again at the first start, and the server doesn't start if it can't do that. If you go back to the earlier build, such a template may match nothing there until you forget it and teach it again.
+Saved pins and taught templates go on working, with their numbers. But one that's no longer valid, such as `⚠️ {}`, matches nothing. Such a template is listed, and counts among the 500, until you forget it. A template whose words have changed is saved again at the first start, and the server doesn't start if it can't do that. If you go back to the earlier build, such a template may match nothing there until you forget it and teach it again.
 
 Groups stay as an earlier build left them. One that was opened too widely, such as `user {} {} {} {}`, goes on taking what fits it until you pin the words that tell those failures apart. Frames and punctuation that have reached 2,000 groups or 4 MB stay `crowded`.
 

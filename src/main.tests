@@ -641,6 +641,7 @@ test "a template that can't be taught is refused, with the reason" {
       (`{}: {}`, "needs a word"),
       ("disk full", "needs a blank"),
       (`took {}ms`, "whole word"),
+      (warning + ` took {}ms`, "whole word"),
       (`GET /users/{}`, "whole word"),
       (`a {}{}`, "whole word"),
       (`a {} }`, "brace"),
@@ -1240,6 +1241,16 @@ test "a saved template keeps its number, but matches nothing if it's no longer v
   })
 }
 
+test "a template that's no longer valid can be forgotten, by an operator, and more than once" {
+  with_server(files: before_invisible_punctuation, () => {
+    for _ in 0..2 {
+      expect field(send(about("forget", warning + ` {}`, "wrong")), "error") == "forbidden"
+      forget(warning + ` {}`)
+      expect templates() == [warning + ` bad payload {}`]
+    }
+  })
+}
+
 // This build pinned U+200B, "denied" with U+200B after it, and "404". It was taught `got {}`,
 // `ESC(B {}`, `x {}` with U+16FF0 after it, and the templates of groups 1 to 3. It gave out:
 //
@@ -1293,5 +1304,13 @@ test "a saved pin holds, but matches nothing if it's no longer a word" {
     // The group that such a pin kept apart still takes no other group's messages.
     expect group_of("call to db failed: slow") == 7
     expect group_of("call to db failed: denied\u{200b}") == 12
+  })
+}
+
+test "every saved template can be forgotten, whatever has made it invalid" {
+  with_server(files: before_new_words, () => {
+    expect templates().size == 6
+    for template in templates() { forget(template) }
+    expect templates() == []
   })
 }

@@ -7,14 +7,26 @@ import ./words { Piece }
 
 const max_pattern_size = 1_024
 
-pub type Pattern = Text
+pub type WithBlanks = Text
   where it.size <= max_pattern_size, "must have at most 1024 bytes",
     notation.fixed_parts(it) is not none,
     `has a brace that isn't doubled or part of {}`,
     notation.fixed_parts(it)?.size != 1,
-    `needs a blank, which is written {}`,
-    fixed_words(it) is not none, "has a blank in which 0 wouldn't be a whole word",
+    `needs a blank, which is written {}`
+
+pub type Pattern = WithBlanks
+  where fixed_words(it) is not none, "has a blank in which 0 wouldn't be a whole word",
     fixed_words(it)?.size != 0, "needs a word outside its blanks"
+
+// A pattern, or what an earlier build took for one, and so may have been taught.
+pub type Forgettable = WithBlanks
+  where fixed_words(it) is not none or was_pattern(it),
+    "has a blank in which 0 wouldn't be a whole word",
+    fixed_words(it)?.size != 0 or was_pattern(it), "needs a word outside its blanks"
+
+fn was_pattern(template: Str) -> Bool {
+  fixed_words(words.as_formerly_read(template)) is some(found) and not found.is_empty()
+}
 
 // Returns the words outside a template's blanks, or none unless a 0 in each blank is a whole word.
 pub fn fixed_words(template: Str) -> List<Text>? {

@@ -1,7 +1,7 @@
 // What requests and replies look like. Each is one JSON object in one datagram.
 import format
 import json { Json }
-import ./pattern { Pattern }
+import ./pattern { Forgettable, Pattern }
 import ./pins
 
 pub const max_datagram_size = 65_507  // The most that UDP carries over IPv4.
@@ -20,13 +20,14 @@ pub type Frames = List<Text> where it.size <= max_frames
 pub data Report { id: Id?, message: Message, frames: Frames = [] }
 pub data Pin { id: Id?, token: Text, word: pins.Word }
 pub data Teaching { id: Id?, token: Text, template: Pattern }
+pub data Forgetting { id: Id?, token: Text, template: Forgettable }
 pub data Listing { id: Id?, token: Text, after: Text? }
 
 pub type Request =
   | report(Report)
   | pin(Pin)
   | teach(Teaching)
-  | forget(Teaching)
+  | forget(Forgetting)
   | templates(Listing)
 
 pub Request is Json { tag = :member("op") }
@@ -36,7 +37,8 @@ pub spec fn Request.token(self) -> Text? {
   match self {
     :report(_) => none
     :pin(asked) => asked.token
-    :teach(asked) | :forget(asked) => asked.token
+    :teach(asked) => asked.token
+    :forget(asked) => asked.token
     :templates(asked) => asked.token
   }
 }

@@ -5,7 +5,7 @@ import server/rules
 import server/saved_state
 import ./memory
 import ./operator { Operator, Token }
-import ./pattern { Pattern }
+import ./pattern { Forgettable, Pattern }
 import ./pins
 import ./protocol { Confirmed, Forgotten, Pinned, Problem, Refusal, Report, Templates }
 import ./state { database, Crowded, Grouped, Sighting, State, TemplateCrowded }
@@ -236,7 +236,7 @@ fn teach(_by: Operator, template: Pattern) -> Confirmed {
   Confirmed { taught: template }
 }
 
-fn forget(_by: Operator, template: Pattern) -> Forgotten {
+fn forget(_by: Operator, template: Forgettable) -> Forgotten {
   // It's only confirmed if it wasn't taught on disk, or after a change that was then saved.
   claim if succeeds { result.forgotten == template }
   claim if succeeds {

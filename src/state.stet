@@ -280,7 +280,7 @@ pub fn State.teach(edit self, template: Pattern) {
   @taught.add(template)
 }
 
-pub fn State.forget(edit self, template: Pattern) {
+pub fn State.forget(edit self, template: Text) {
   claim identical(self, State { ..old self, taught: @taught })
   claim @taught.differs_only_at(old @taught, template)
 

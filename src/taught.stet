@@ -74,7 +74,7 @@ pub fn Taught.refile_outdated(edit self) {
   }
 }
 
-pub fn Taught.remove(edit self, template: Pattern) { @lessons.remove(template) }
+pub fn Taught.remove(edit self, template: Text) { @lessons.remove(template) }
 
 // Returns the first templates in byte order, or the first that sort after this text.
 pub fn Taught.page(self, after: Text?) -> List<Text> {
