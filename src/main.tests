@@ -1072,6 +1072,27 @@ test "an operator's refused request is logged up to its token, right or wrong" {
   })
 }
 
+test "a token is left out of the log even if its request was encoded wrongly" {
+  with_server(() => {
+    send_sigterm()
+    start(["OPERATOR_TOKEN=kJ8/abc+0123456789XYZ=="])
+
+    expect_no_reply("op=pin&token=[REDACTED]", "op=pin&token=...")
+
+    request = `{"op":"pin","token":"kJ8\/abc+0123456789XYZ=="}`
+    expect_no_reply(json.quote(request), `"{\"op\":\"pin\",\"token\":...`)
+    expect_no_reply(
+      request.bytes.flat_map(byte => List<u8>.filled(1, byte) + [0]),
+      `{?"?o?p?"?:?"?p?i?n?"?,?"?t?o?k?e?n?"?:...`,
+    )
+
+    expect_refusal(`{"op":"pin","Token":"wrong"}`, "bad_request", `{"op":"pin","Token":...`)
+
+    harmless = `{"op":"report","message":"Unexpected token < in JSON","x":1}`
+    expect_refusal(harmless, "bad_request", harmless)
+  })
+}
+
 // Sends each datagram at the same time, from a client of its own, and returns the replies.
 fn send_together(datagrams: [Text]) -> List<Text> {
   tasks.map_index(datagrams.size, i => send(datagrams[i], "client-{i}", 100ms))
