@@ -108,6 +108,46 @@ test "it ends before anything that's given as a token" {
   }
 }
 
+// How a sender may name the token. It stands for $.
+table Naming | text: Str {
+  object     | `{"op":"pin","token":"$"}`
+  spaced     | `{ "Token" : "$" }`
+  python     | `{'token': '$'}`
+  form       | "op=pin&token=$&word=404"
+  variable   | "OPERATOR_TOKEN=$"
+  header     | "X-Token: $"
+  lines      | "toKen\t\r\n\u{b}\u{c}= $"
+}
+
+type Encoding = json_string | utf16_little | utf16_big
+
+// This doesn't escape white space, since README.md says that a written \n hides the name.
+fn encoded(bytes: [u8], encoding: Encoding) -> List<u8> {
+  match encoding {
+    :json_string =>
+      concat([`"`, bytes.replace(`\`, `\\`).replace(`"`, `\"`).replace("/", `\/`), `"`])
+    :utf16_little => bytes.flat_map(byte => List<u8>.filled(1, byte) + [0])
+    :utf16_big => bytes.flat_map(byte => List<u8>.filled(1, 0) + [byte])
+  }
+}
+
+test "however a named token is spelled and its request encoded, the line doesn't depend on it" (
+  naming: Naming,
+  layers: (Encoding?, Encoding?, Encoding?),
+  spelling: Text,
+) {
+  lines = ["kJ8%2Fabc%2B0123456789XYZ%3D%3D", `kJ8\/abc+0123456789XYZ==`, spelling].map(given => {
+    var datagram = naming.text.replace("$", "{given}!").into_bytes()
+    for layer in [layers.0, layers.1, layers.2] {
+      if layer is some(encoding) { datagram = encoded(datagram, encoding) }
+    }
+
+    of(datagram, Token("kJ8/abc+0123456789XYZ=="))
+  })
+
+  expect lines[0] == lines[1] and lines[0] == lines[2]
+}
+
 test "nothing else ends it early" {
   for text in [
     `{"op":"report","message":"bad token: 7","frames":["token","main"]}`,
