@@ -1,8 +1,7 @@
 # Notes
 
 ## Open questions
-- **May a refused request's line in the log show its token?** No. The ticket asks for the datagram's first 200 bytes, where an operator's request has its token, but rule 6 outranks it. So the line is still written, and its START ends before the token, with `...`.
-- **Is a wrong token kept out too?** Yes, START ends after any `"token":`. A wrong token is often the right one with a typo, and a log that hid only the close guesses would tell its readers which were close.
+None.
 
 ## Rules that must always hold
 1. Taught or learned, filling the template that I get back with the values that I get back gives my message exactly.
@@ -10,7 +9,7 @@
 3. A group number is never given to another failure, even after a restart, a power cut or an upgrade, or while its template is forgotten.
 4. The same message with the same frames always gets the same number, unless a word in one of its blanks has been pinned since, or a template that it matches has been taught or forgotten. With the same templates and pins as at an earlier time, it gets the number that it got then. So it's safe to send a report again. The only exceptions are the upgrades that README.md lists.
 5. Different failures stay apart: messages with different frames never share a group, a taught template has a word outside its blanks, and a learned one keeps a plain word or has no blank. The one exception is a catch-all, which has frames and never takes a plain word.
-6. Only an operator can pin a word, or teach, forget or list templates, and the token is never shown, logged or saved.
+6. Only an operator can pin a word, or teach, forget or list templates, and the token is never shown, logged or saved. A refusal's line leaves out a wrong token too, and README.md says which it can't recognize. But a report that holds the token is saved like any other.
 
 ## Other rules
 - A word can't be unpinned. A pin matches exactly: `timeout` isn't `Timeout` or `db.timeout`, which can be pinned too.

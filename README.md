@@ -48,7 +48,8 @@ Many applications never look at a refusal, so the server logs each one to standa
 - A line shows at most 200 bytes of the datagram, and never ends inside a character. `...` follows if anything is left out.
 - Each control character, and each byte that isn't part of valid UTF-8, is shown as one `?`.
 - At most 20 of these lines are written in any one second, and the rest are dropped. The replies are the same either way.
-- **A line ends early to keep the token out of the log.** It stops after `"token":`, whether what follows is right or wrong. It also stops before the whole token anywhere else, written as it is, with JSON's escapes, or as ASCII in UTF-16. Outside `"token":`, a mistyped token or one in another encoding is shown like any other text, and so is any other secret in a message.
+- **A line ends early to keep the token out of the log.** It stops after `token:` or `token=`, in upper or lower case, whether what follows is right or wrong. In looking for those, it skips `"`, `'`, `\`, ASCII white space and zero bytes, so it finds them in a form, in JSON that's encoded twice and in UTF-16. It also stops before the whole token anywhere else, written as it is, with JSON's escapes, or as ASCII in UTF-16.
+- **A token can still get through** if no such name comes before it, and it's mistyped, cut short or encoded in another way: with `%` escapes, in base64, as JSON twice, or with escapes in UTF-16. That happens with another name, as in `tokn=` or `--token X`, and with a name that's encoded too, as in `%22token%22%3A`, `\u0022token\u0022:`, `"token"\n:` with a written `\n`, or a whole request in base64. Any other secret in a message is shown like any other text.
 
 ## How messages are grouped
 
@@ -155,7 +156,7 @@ So these are only tested:
 - That a valid new message, pin or template is accepted, and what happens when the disk is slow or full, or memory is full. It's proved that memory is checked before each save, but not that the check leaves enough.
 - Datagrams, JSON and the `id`. The limits on sizes are checked on each request, and tested from both sides.
 - That each refusal gets its line, the line's exact text, its error included, and the limit of 20 in a second.
-- Reading the token, and that it isn't in the log, the data or other replies, though a report that holds it is saved like any other. That includes ending a line at `"token":`, or at an encoded token. Nothing tests how long a guess takes.
+- Reading the token, and that it isn't in the log, the data or other replies, though a report that holds it is saved like any other. That includes ending a line at `token:` or `token=`, or at an encoded token. Nothing tests how long a guess takes.
 
 ## The code
 

@@ -3,6 +3,9 @@ import ./operator { Token }
 
 const max_size = 200
 
+// What quoting, layout and UTF-16 put in and around a field's name.
+const wrapping = ascii_set("\"'\\ \t\n\u{b}\u{c}\r\0")
+
 pub fn of(datagram: [u8], token: Token) -> Text {
   claim never panics
 
@@ -37,8 +40,10 @@ fn showable_size(datagram: [u8], token: Token) -> Size {
   end
 }
 
-// Whatever follows `"token":` is left out, since a wrong token is often nearly the right one.
+// Whatever follows `token:` or `token=` is left out, since a wrong token is often nearly the right
+// one, and the right one can be encoded in any way.
 fn announces_token(bytes: [u8]) -> Bool {
-  name = bytes.strip_suffix(":") else return false
-  name.trim_end().ends_with(`"token"`)
+  if bytes.last() is not some(':' | '=') { return false }
+  name = bytes[..bytes.size - 1].filter(byte => not wrapping.has(byte))
+  name.last_items("token".size).equals_no_case_ascii("token")
 }

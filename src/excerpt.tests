@@ -53,7 +53,7 @@ test "it ends before the token, wherever that is" {
     for after in ["", `"}`, secret] { expect shown(before + secret + after) == before + "..." }
   }
 
-  for before in [`{"op":"pin","tokn":"`, `{'token': '`, `{"message":"my `, `\`, `\u`, "012"] {
+  for before in [`{"op":"pin","tokn":"`, `{'tokn': '`, `{"message":"my `, `\`, `\u`, "012"] {
     expect shown(before + secret) == before + "..."
   }
 }
@@ -108,6 +108,12 @@ test "it ends before anything that's given as a token" {
   }
 }
 
+test "it ends after the token's name even inside a message" {
+  for before in [`{"op":"report","message":"bad token:`, `{"message":"bad payload {\"token\":`] {
+    expect shown(before + `7"}`) == before + "..."
+  }
+}
+
 // How a sender may name the token. It stands for $.
 table Naming | text: Str {
   object     | `{"op":"pin","token":"$"}`
@@ -150,8 +156,8 @@ test "however a named token is spelled and its request encoded, the line doesn't
 
 test "nothing else ends it early" {
   for text in [
-    `{"op":"report","message":"bad token: 7","frames":["token","main"]}`,
-    `{"op":"report","message":"bad payload {\"token\":7}"}`,
+    `{"op":"report","message":"bad token 7: x","frames":["token","main"]}`,
+    `{"op":"report","message":"tokens: 7, token_id=8, oken: 9, to-ken=0"}`,
     `{"op":"token"}`,
     `{"op":"pin","token":`,
     secret[..15] + "X",

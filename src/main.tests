@@ -1066,7 +1066,7 @@ test "an operator's refused request is logged up to its token, right or wrong" {
     expect_refusal(about("teach", "no blank"), "bad_request", `{"op":"teach","token":...`)
     expect_refusal(about("forget", `a {}`, token[1..]), "forbidden", `{"op":"forget","token":...`)
 
-    misspelled = `{"op":"templates","Token":"`
+    misspelled = `{"op":"templates","tokn":"`
     expect_refusal(misspelled + token + `"}`, "bad_request", misspelled + "...")
     expect_no_reply("pin 404 {token}", "pin 404 ...")
   })
