@@ -346,6 +346,22 @@ test "something invisible is no word for two failures to have in common" {
   })
 }
 
+test "Chinese between two quoted names isn't a value" {
+  set_time_limit(120s)
+  (opening, closing) = each(("“", "”"), ("「", "」"), ("\"", "\""), ("'", "'"))
+  with_server(() => {
+    for (message, number) in [("文件<a.txt>不存在于<docs>", 1), ("文件<a.txt>已存在于<docs>", 2)] {
+      expect group_of(message.replace("<", opening).replace(">", closing)) == number
+    }
+
+    answer = answer_to("文件{opening}报告{closing}不存在于{opening}文档{closing}", [])
+    expect answer.group == 1 and answer.values == ["报告", "文档"]
+    for n in 0..1_100 {
+      expect group_of("{opening}f{n}.txt{closing}不存在于{opening}docs{closing}") == 3
+    }
+  })
+}
+
 test "only an operator can pin" {
   with_server(() => {
     for guess in ["", token[1..], "{token}0"] {
