@@ -110,6 +110,49 @@ test "every other mark belongs with the character before it" {
   }
 }
 
+table Pair     | opening: Str | closing: Str {
+  double       | "\""         | "\""
+  single       | "'"          | "'"
+  backtick     | "`"          | "`"
+  curly        | "“"          | "”"
+  curly_single | "‘"          | "’"
+  corner       | "「"         | "」"
+  angle        | "«"          | "»"
+}
+
+table Name        | text: Str {
+  chinese         | "报告"
+  japanese        | "データ"
+  latin           | "docs"
+  with_apostrophe | "ann's"
+}
+
+// The message is built from its meaning, so this doesn't count quotes as the code does.
+test "what's quoted is a value, and the Chinese around it is plain" (
+  quoted: List<(Pair, Name)>,
+  has_subject: Bool,
+) {
+  var message = "", expected = List<Piece>()
+  if has_subject {
+    message.add("can't 文件")
+    expected.append([Piece { kind: :plain, text: "can't" }, Piece { kind: :plain, text: "文件" }])
+  }
+
+  for (pair, name) in quoted {
+    message.add("{pair.opening}{name.text}{pair.closing}不存在于")
+    expected.append([
+      Piece { kind: :value, text: name.text },
+      Piece { kind: :plain, text: "不存在于" },
+    ])
+  }
+
+  expect words_of(message) == expected
+}
+
+test "other words are values between any two quotes" {
+  expect texts(each("“a”or“b”", `"a"or"b"`, "»a«or»b«"), :value) == ["a", "or", "b"]
+}
+
 // ## Splitting must never change
 //
 // Saved templates are made of pieces, so a message that's split in a new way loses its number.
@@ -134,6 +177,7 @@ table Sample | text: Str  | in_word: Bool | joins: Bool | is_data: Bool {
   backslash  | "\\"       | true          | false       | true
   selector   | "\u{fe0f}" | false         | false       | false
   joiner     | "\u{200c}" | false         | true        | false
+  curly      | "”"        | false         | false       | false
   mark       | "\u{301}"  | false         | false       | false
 }
 
@@ -173,6 +217,12 @@ fn places(message: [Sample]) -> List<(Bool, Bool)> {
   })
 }
 
+fn is_closing_quote(message: [Sample], at: Int) -> Bool {
+  place = places(message)
+  outside_words = List.filled_by(at + 1, each => each).filter(each => not place[each].0)
+  message[at] == :curly or outside_words.count(each => message[each] == message[at]) % 2 == 0
+}
+
 // A model of `split`, which shares no code with it.
 fn expected_pieces(sent: [Sample]) -> List<Piece> {
   message = as_punctuation(sent)
@@ -181,9 +231,10 @@ fn expected_pieces(sent: [Sample]) -> List<Piece> {
   for end in 1..=message.size {
     if place.get(end) == place[start] { continue }
 
-    (in_word, _) = place[start]
+    (in_word, is_chinese) = place[start]
     run = message[start..end]
-    is_quoted = [start - 1, end].all(at => message.get(at) is some(:quote | :apostrophe))
+    is_quoted = [start - 1, end].all(at => message.get(at) is some(:quote | :apostrophe | :curly))
+      and not (is_chinese and is_closing_quote(message, start - 1))
     kind: Kind = if not in_word {
       :gap
     } else if is_quoted or run.any(sample => sample.is_data) {
@@ -222,6 +273,13 @@ test "whatever is around ESC and a bracket is split as the model says" {
         }
       }
     }
+  }
+}
+
+test "every run of quotes and words is split as the model says" {
+  samples = [Sample.quote, :apostrophe, :curly, :han, :letter]
+  for number in 0..5.pow(7) {
+    expect_split_as_modeled(List.filled_by(7, at => samples[number / 5.pow(at) % 5]))
   }
 }
 
