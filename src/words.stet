@@ -13,6 +13,7 @@ pub data Piece { kind: Kind, text: Text }
 type Class = gap | spaced | unspaced
 
 const quotes = "\"'`‘’“”„«»「」"
+const closing_quotes = "’”»」"
 const code_parameters = ascii_set("0123456789;:?")
 
 pub spec fn joined(pieces: [Piece]) -> [u8] {
@@ -24,15 +25,20 @@ pub fn split(message: Str) -> List<Piece> {
   claim joined(result) == message.bytes
 
   masked = with_terminal_codes_masked(message)
-  var pieces = List<Piece>(), start = 0
+  var pieces = List<Piece>(), start = 0, seen = StraightQuotes {}
   for end in boundaries(masked) {
     invariant 0 <= start <= message.size and joined(pieces) == message.bytes[..start]
 
-    pieces.push(piece(message, masked, start, end))
+    found = piece(message, masked, start, end, seen)
+    if found.kind is :gap { seen.add(found.text) }
+    pieces.push(found)
     start = end
   }
 
-  if start != message.size { pieces.push(piece(message, masked, start, message.size)) }
+  if start != message.size {
+    pieces.push(piece(message, masked, start, message.size, seen))
+  }
+
   pieces
 }
 
@@ -99,17 +105,35 @@ pub fn cut_points(pieces: [Piece]) -> List<Bool> {
   can_cut + [true]
 }
 
-fn piece(message: Str, masked: Str, start: Int, end: Int) -> Piece {
-  kind = kind_of(masked[..start], masked[start..end], masked[end..])
+fn piece(message: Str, masked: Str, start: Int, end: Int, seen: StraightQuotes) -> Piece {
+  kind = kind_of(masked[..start], masked[start..end], masked[end..], seen)
   Piece { kind, text: message[start..end] }
 }
 
-fn kind_of(before: Str, text: Str, after: Str) -> Kind {
+fn kind_of(before: Str, text: Str, after: Str, seen: StraightQuotes) -> Kind {
   if text.chars.all(c => class_of(c) is :gap) { return :gap }
+
+  // With no spaces, what stands between two quoted names has a quote on each side too.
   is_quoted = quotes.chars.any(quote => before.ends_with("{quote}"))
     and quotes.chars.any(quote => after.starts_with("{quote}"))
+    and not (text.chars.any(c => class_of(c) is :unspaced)
+      and ends_with_closing_quote(before, seen))
   looks_like_data = text.chars.any(c => unicode.is_digit(c) or c is '/' | '\\' | '@')
   if is_quoted or looks_like_data { :value } else { :plain }
+}
+
+fn ends_with_closing_quote(before: Str, seen: StraightQuotes) -> Bool {
+  closing_quotes.chars.any(quote => before.ends_with("{quote}"))
+    or seen.counts.any((quote, count) => before.bytes.last() == quote and count % 2 == 0)
+}
+
+// These look the same whether they open or close, so the ones outside words are counted.
+type StraightQuotes { counts: Map<u8, Int> = Map() }
+
+fn StraightQuotes.add(edit self, gap: Str) {
+  for byte in gap.bytes {
+    if byte is '"' | '\'' | '`' { @counts.increment(byte) }
+  }
 }
 
 // Returns the byte offset of each piece but the first.
