@@ -362,6 +362,17 @@ test "Chinese between two quoted names isn't a value" {
   })
 }
 
+test "a run of half-width katakana is one word" {
+  with_server(() => {
+    for word in ["ｴﾗｰ", "テ\u{3099}ータ"] { expect field(pin(word), "pinned") == word }
+
+    expect group_of("ｻｰﾊﾞｰ停止") == 1
+    expect group_of("ｻｰﾊﾞｰ過負荷") == 2
+    expect group_of("ｻｰﾊﾞｰ3停止") == 3
+    expect answer_to("ｻｰﾊﾞｰ4停止", []) == grouped(3, `ｻｰﾊﾞｰ{}停止`, ["4"])
+  })
+}
+
 test "only an operator can pin" {
   with_server(() => {
     for guess in ["", token[1..], "{token}0"] {
