@@ -110,6 +110,17 @@ test "every other mark belongs with the character before it" {
   }
 }
 
+// This goes by Unicode's blocks, and not by its scripts as the code does.
+test "every letter of kana, in either width, joins Japanese and stands apart from a number" {
+  letters = characters(["Lo", "Lm"])
+  for (first, last) in [(0x3040, 0x30ff), (0x31f0, 0x31ff), (0xff65, 0xff9f)] {
+    for c in letters.filter(c => first <= Int(c) <= last) {
+      run = "{c}停止ｻ{c}デ{c}"
+      expect texts("{run}3{c}", :plain) == [run, "{c}"]
+    }
+  }
+}
+
 table Pair     | opening: Str | closing: Str {
   double       | "\""         | "\""
   single       | "'"          | "'"
@@ -288,12 +299,13 @@ test "a message of any length is split as the model says" (message: List<Sample>
 }
 
 // Returns a hash of how each of these characters is split: alone, inside a word, as either quote,
-// as a sign and as a digit. It leaves out marks and format characters, which are tested above.
+// as a sign and as a digit. It leaves out those that later releases split in another way, which
+// are tested above.
 fn fingerprint(first: u32, last: u32) -> Text {
   var hash = sha256.Sha256.new()
   for code in first..=last {
     c = Char.of(code) else continue
-    if unicode.category(c).label is "Cf" | "Mn" | "Mc" | "Me" { continue }
+    if unicode.category(c).label is "Cf" | "Mn" | "Mc" | "Me" or c is 'ｰ' | 'ﾞ' | 'ﾟ' { continue }
     for found in split("{c} a{c}a {c}a' 'a{c} {c}5 -{c}") { hash.add("{found.kind}:{found.text}|") }
   }
 
@@ -305,7 +317,7 @@ fn fingerprint(first: u32, last: u32) -> Text {
 // assigned.
 test fingerprint {
   0, 0x7f            => "3627378910df5b04"
-  0x80, 0xffff       => "c9076b79e3b1d649"
+  0x80, 0xffff       => "01749990d60d8c01"
   0x1_0000, 0x1_ffff => "089828810fcb0e1f"
   0x2_0000, 0x3_ffff => "e395ad13e2d4e2fd"
   0xe_0000, 0xe_0fff => "b91601b051b99532"
