@@ -67,7 +67,7 @@ A message joins the oldest group that has the same frames, spaces and punctuatio
 - A message with no plain word, such as `'color'` or `08:03 ORA-00942`, starts its own group. Once 20 groups with its frames and punctuation have no plain word, it starts a *catch-all*, with a blank for each word that isn't pinned. That takes any unpinned values and never a plain word, so different codes mix there until you pin them. Without frames there's no catch-all, and such a message is `crowded` once there are 1,000 of those groups.
 - A pinned word never varies. Pin the words that tell failures apart, such as `404` or `denied`. A pin holds from its reply on, and can't change replies that were already sent.
 
-A run of Chinese or Japanese letters is one word. So a name inside one isn't learned and can't be pinned, and such a fault can take a number for each name until it's `crowded`.
+A run of Chinese or Japanese letters is one word, and those include `ー` and the half-width `ｰ`, `ﾞ` and `ﾟ`. So a name inside one isn't learned and can't be pinned, and such a fault can take a number for each name until it's `crowded`.
 
 Such a run isn't alone in quotes if the quote before it is a closing one, so `不存在于` is plain in `“a.txt”不存在于“docs”`. The closing quotes are `”`, `’`, `」` and `»`, and a `"`, `'` or backtick that's the second, fourth and so on of its kind outside words. **That rule only looks at the quotes, and can be misled.** After a stray one, as in `5" 磁盘"a"不存在于"b"`, the count is off, so what's between two names is a value again and a quoted run is plain. The same goes for quotes that are used another way round, as in `»a«` or `„a“`. Any other word is a value between any two quotes, as `or` is in `“a”or“b”`.
 
@@ -106,7 +106,7 @@ Its messages then go to the next template that matches, or back to the learned g
 
 An upgrade keeps each message's number, with these exceptions:
 - **A message that has a terminal code may get a new number once,** when you upgrade from a build that split such codes into words. Its old number goes to no other failure. If you pinned a word like `31mtimeout`, pin `timeout` too.
-- **So may a message whose words or values have changed,** when you upgrade from a build that took invisible characters, `ESC(B` or `ESC\` for parts of words, or took a run of Chinese or Japanese after a closing quote for a value.
+- **So may a message whose words or values have changed,** when you upgrade from a build that took invisible characters, `ESC(B` or `ESC\` for parts of words, split half-width katakana at `ｰ`, `ﾞ` and `ﾟ`, or took a run of Chinese or Japanese after a closing quote for a value.
 - If a build has newer Unicode tables, a message with a newly assigned character may get a new number.
 
 Saved pins and taught templates go on working, with their numbers. But one that's no longer valid, such as `⚠️ {}`, matches nothing. Such a template is listed, and counts among the 500, until you forget it. A template whose words have changed is saved again at the first start, and the server doesn't start if it can't do that. If you go back to the earlier build, such a template may match nothing there until you forget it and teach it again.

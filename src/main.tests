@@ -1363,11 +1363,13 @@ test "every saved template can be forgotten, whatever has made it invalid" {
   })
 }
 
-test "opposite failures that shared a number each get a new one, and quoted names keep theirs" {
+test "different failures that shared a number each get a new one, and quoted names keep theirs" {
   with_server(files: before_new_words, () => {
     for _ in 0..2 {
       expect group_of("文件“a.txt”不存在于“docs”") == 12
       expect group_of("文件“a.txt”已存在于“docs”") == 13
+      expect group_of("ｻｰﾊﾞｰ故障") == 14
+      expect group_of("ｻｰﾊﾞｰ過負荷") == 15
       expect group_of("文件“报告”丢失") == 9
     }
   })

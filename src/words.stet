@@ -169,7 +169,9 @@ fn class_of(c: Char) -> Class {
     return :gap
   }
 
-  if unicode.script(c) is :han | :hiragana | :katakana or c == 'ー' { :unspaced } else { :spaced }
+  // Both kinds of kana use the signs for a long vowel and for voicing, so they have no script.
+  if c is 'ー' | 'ｰ' | 'ﾞ' | 'ﾟ' { return :unspaced }
+  if unicode.script(c) is :han | :hiragana | :katakana { :unspaced } else { :spaced }
 }
 
 fn is_mark_or_format(c: Char) -> Bool {
