@@ -32,7 +32,15 @@ pub fn start_server(
 }
 
 pub fn ask(socket: net.Socket, request: Str) -> List<u8> {
-  if Udp.write(socket, request) is not :sent { panic("a request wasn't sent") }
+  send(socket, request)
+  receive(socket)
+}
+
+pub fn send(socket: net.Socket, datagram: Str) {
+  if Udp.write(socket, datagram) is not :sent { panic("a datagram wasn't sent") }
+}
+
+fn receive(socket: net.Socket) -> List<u8> {
   var reply = List<u8>()
   received = tasks.limit_waits(30s, () => Udp.receive(socket, edit reply, 65_507))
   if received is not :ok(_, _) { panic("a request got no reply") }
@@ -64,6 +72,19 @@ pub fn pin(socket: net.Socket, word: Str) {
   }
 }
 
+// Its id takes as much room as a report's.
+pub fn ask_as_operator(socket: net.Socket, op: Str, field: Str, text: Str) -> List<u8> {
+  request = json.object().put("op", op).put("id", "\u{1}".repeat(128))
+  ask(socket, request.put("token", token).put(field, text).finish())
+}
+
+// `op` is "teach" or "forget".
+pub fn change_template(socket: net.Socket, op: Str, template: Str) {
+  reply = ask_as_operator(socket, op, "template", template)
+  confirmed = json.parse(reply).at(if op == "teach" { "taught" } else { "forgotten" }).text()
+  if confirmed != template { panic("another template was confirmed") }
+}
+
 // Pins one long word after another, until there's no room for another.
 pub fn fill_with_pins(socket: net.Socket) {
   for n in 0..100_000 {
@@ -76,4 +97,28 @@ pub fn fill_with_pins(socket: net.Socket) {
   }
 
   panic("pins never filled memory")
+}
+
+// Reports a message from one place after another, `at_once` at a time, until memory is full. Each
+// place's frame is its number, after the padding.
+pub fn fill_with_groups(socket: net.Socket, message: Str, at_once: Int, padding: Str = "") {
+  request = json.object().put("op", "report").put("message", message)
+  var count = at_once, place = 0
+  loop {
+    for _ in 0..count {
+      send(socket, request.put("frames", ["{padding}{place}"]).finish())
+      place += 1
+    }
+
+    refusals =
+      List.filled_by(count, _ => json.try_decode<Refusal>(receive(socket).utf8_lossy())?.error)
+    if refusals.all(error => error is none) { continue }
+    if refusals.any(error => error is not none and error != "unavailable") {
+      panic("a full memory got another refusal")
+    }
+
+    // Changes that wait for the disk count as memory too, so one alone may still fit.
+    if count == 1 { return }
+    count = 1
+  }
 }

@@ -5,13 +5,9 @@ import json
 import net
 import settings
 import tasks
-import ./driver { Refusal, ask, group_of, start_server, token }
+import ./driver { Refusal, ask, group_of, send, start_server, token }
 
 const largest = 65_507
-
-fn send(socket: net.Socket, datagram: Str) {
-  if Udp.write(socket, datagram) is not :sent { panic("a datagram wasn't sent") }
-}
 
 fn send_bad_request(socket: net.Socket, request: Str) {
   if json.decode<Refusal>(ask(socket, request)).error != "bad_request" {

@@ -4,23 +4,11 @@ import json { Json }
 import net
 import settings
 import ./driver {
-  Grouped, Refusal, ask, fill_with_pins, group_of, name, pin, report, start_server, token,
+  Grouped, Refusal, ask_as_operator, change_template, fill_with_pins, group_of, name, pin, report,
+  start_server,
 }
 
 data Templates is Json { templates: List<Text> }
-
-// Its id takes as much room as a report's.
-fn ask_as_operator(socket: net.Socket, op: Str, field: Str, text: Str) -> List<u8> {
-  request = json.object().put("op", op).put("id", "\u{1}".repeat(128))
-  ask(socket, request.put("token", token).put(field, text).finish())
-}
-
-// `op` is "teach" or "forget".
-fn change_template(socket: net.Socket, op: Str, template: Str) {
-  reply = ask_as_operator(socket, op, "template", template)
-  confirmed = json.parse(reply).at(if op == "teach" { "taught" } else { "forgotten" }).text()
-  if confirmed != template { panic("another template was confirmed") }
-}
 
 fn check_payloads(socket: net.Socket) {
   change_template(socket, "teach", `bad payload {}`)

@@ -1,0 +1,25 @@
+// Checks that an operator isn't locked out by a restart, once reports have filled memory.
+import exec
+import net
+import settings
+import ./driver { change_template, fill_with_groups, group_of, pin, start_server }
+
+// Small groups take the most extra memory when they're read back.
+fn main() {
+  port = settings.port("PORT") else panic("PORT isn't set")
+  :ok(socket) = Udp.connect("127.0.0.1", port) else panic("there's no socket")
+
+  first = start_server(port, memory: "96M")
+  _ = group_of(socket, "disk full", ["0"])
+  fill_with_groups(socket, "disk full", at_once: 100)
+  pin(socket, "404")
+  change_template(socket, "teach", `bad payload {}`)
+  if exec.stop(first, :term, 30s) is not :exited(0) { panic("the server didn't stop cleanly") }
+
+  second = start_server(port, memory: "96M")
+  pin(socket, "500")
+  change_template(socket, "teach", `bad body {}`)
+  change_template(socket, "forget", `bad payload {}`)
+  if group_of(socket, "disk full", ["0"]) != 1 { panic("a full server forgot a number") }
+  _ = exec.stop(second, :kill, 10s)
+}
