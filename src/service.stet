@@ -178,6 +178,16 @@ fn group(report: Report) -> Grouped {
     }
   }
 
+  // **Room for operators.** A report is only saved if memory would be 7 MB short of 70% even with
+  // 40 bytes more for each group, which is twice what a restart has been seen to add.
+  claim before saved_state.Database.change {
+    any saved_state.Database<State>.state(_) returned saved {
+      any serving.lasts_past(percent, pages) returned false {
+        percent <= 70 and pages >= 1_792 + 40 * saved.group_count() / 4_096
+      }
+    }
+  }
+
   sighting = Sighting(report.message, report.frames)
 
   // Most reports teach nothing, and needn't wait for the disk or for other changes.

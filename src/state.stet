@@ -96,6 +96,8 @@ pub State is store.Tables
 
 pub fn State.new() -> State { State {} }
 
+pub fn State.group_count(self) -> Int { @groups.size() + @taught_groups.size() }
+
 pub const database = saved_state.Database<State>.new()
 
 pub State is saved_state.Stored {

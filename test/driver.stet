@@ -102,10 +102,10 @@ pub fn fill_with_pins(socket: net.Socket) {
 // Reports a message from one place after another, `at_once` at a time, until memory is full. Each
 // place's frame is its number, after the padding.
 pub fn fill_with_groups(socket: net.Socket, message: Str, at_once: Int, padding: Str = "") {
-  request = json.object().put("op", "report").put("message", message)
   var count = at_once, place = 0
   loop {
     for _ in 0..count {
+      request = json.object().put("op", "report").put("message", message)
       send(socket, request.put("frames", ["{padding}{place}"]).finish())
       place += 1
     }
