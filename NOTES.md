@@ -10,6 +10,7 @@ None.
 4. The same message with the same frames always gets the same number, unless a word in one of its blanks has been pinned since, or a template that it matches has been taught or forgotten. With the same templates and pins as at an earlier time, it gets the number that it got then. So it's safe to send a report again. The only exceptions are the upgrades that README.md lists.
 5. Different failures stay apart: messages with different frames never share a group, a taught template has a word outside its blanks, and a learned one keeps a plain word or has no blank. The one exception is a catch-all, which has frames and never takes a plain word.
 6. Only an operator can pin a word, or teach, forget or list templates, and the token is never shown, logged or saved. A refusal's line leaves out a wrong token too, and README.md says which it can't recognize. But a report that holds the token is saved like any other.
+7. However full reports have made memory, an operator can still pin, teach and forget, even after a restart with the same limit.
 
 ## Other rules
 - A word can't be unpinned. A pin matches exactly: `timeout` isn't `Timeout` or `db.timeout`, which can be pinned too.
@@ -29,8 +30,8 @@ None.
 - An invalid word or template is `bad_request` even if the token is wrong too. That includes forgetting a template that could never be taught. One that only an earlier build could be taught, such as `⚠️ {}`, is forgotten like any other, whether or not it's taught.
 - Toward a taught template's 4 MB, each group counts its frames, the template and the pinned words in its blanks, with 16 bytes more for each. The rest of the message isn't saved. Groups that a later pin has emptied still count.
 - Forgetting a template makes room among the 500, but its groups stay on disk and in memory.
-- While the disk or memory is full, a message that needs no new group and no widening is still answered. Memory counts as full 7 MB short of 70% of its limit, to leave room for that. Changes that are waiting for the disk count too, so a flood can get `unavailable` sooner.
-- An operator can still pin, teach and forget then, until memory is 7 MB short of 75% of its limit or the disk's small reserve is used up, unless the disk takes no writes at all.
+- While the disk or memory is full, a message that needs no new group and no widening is still answered. Memory counts as full 7 MB short of 70% of its limit, to leave room for that. Each group counts 40 bytes more than it takes, since a restart makes it larger. Changes that are waiting for the disk count too, so a flood can get `unavailable` sooner.
+- An operator can still pin, teach and forget then, before and after a restart, until memory is 7 MB short of 75% of its limit or the disk's small reserve is used up, unless the disk takes no writes at all.
 - A request waits for its save, however slow the disk is. A shutdown answers the requests that have begun, with `unavailable` if the disk holds one up for 10 seconds.
 - The 20 lines for refusals are counted over any one second, for all senders and errors together. So one sender's flood can keep another's refusal out of the log, and nothing says how many lines were dropped.
 - In such a line, the control characters include DEL, U+0080 to U+009F, the line and paragraph separators and the marks that change the direction of text, since those too can break or disguise a line. The private characters U+10FE80 to U+10FEFF are shown as `?` too, since the log can't write them as they are.

@@ -7,7 +7,9 @@ A UDP server that gives each error message a lasting group number. It learns whi
     stet build
     OPERATOR_TOKEN=change-this-long-token tmp/main --listen 127.0.0.1:9000 --data data
 
-The token needs at least 16 bytes. Keep the port on a private network: nothing is encrypted, anyone may report, and a reply can be several times the size of its request. The numbers live in the data folder, so deleting it, cutting its files short or restoring an older copy lets them be given out again. Set `DATA_THERE=1` after the first run, and the server won't start without its data. If you limit its memory, allow at least 32 MB.
+The token needs at least 16 bytes. Keep the port on a private network: nothing is encrypted, anyone may report, and a reply can be several times the size of its request. The numbers live in the data folder, so deleting it, cutting its files short or restoring an older copy lets them be given out again. Set `DATA_THERE=1` after the first run, and the server won't start without its data.
+
+If you limit its memory, as with `STET_MEMORY=128M`, allow at least 32 MB. **A start can take more than that limit, so let the machine or container have 1.5 times as much.** Full of small groups, a start peaked at 140 MB under `128M`, and at 1.2 GB under `1G`. In a container, set `STET_MEMORY` yourself to two thirds of its size or less, since the limit is otherwise the container's own.
 
 ## The protocol
 
@@ -117,6 +119,8 @@ Once a catch-all has been saved, a build without catch-alls refuses to start on 
 
 Since teaching was added, memory counts as full 1 MB sooner, because the program is larger.
 
+**Fewer groups fit in a limit** than before room was kept for a restart: about a fifth fewer of the smallest, and nearly as many large ones. Data that an earlier build has filled may need a higher limit. Until you raise it, known messages are answered, but new ones may be `unavailable`, and so may pinning, teaching and forgetting. A quarter more is enough for those three. Allow twice the old limit for a start on such data.
+
 ## What's proved
 
 In these rules, a word is whatever the server takes for one. That it finds the words a reader would see, and tells plain ones from values, isn't proved. So a pin can miss a word that has an invisible character or an unusual terminal code beside it, and different failures can share a number. REVIEWS.md has such cases.
@@ -155,7 +159,7 @@ So these are only tested:
 - **That the grouping is as described above,** against a model that shares no code with it. That includes lookalikes, with and without frames, and when a catch-all starts. The limits behind `crowded` have tests of their own.
 - **That teaching is as described above,** against a model that tries every filling of every template. That includes which messages match, where their blanks fall, that a blank has the same words alone as in its message, the reply's template, and that the earlier numbers come back with the earlier templates. Which templates can be taught, the list and the limits have tests of their own.
 - That numbers, pins and taught templates survive restarts, crashes and power cuts, and requests that race.
-- That a valid new message, pin or template is accepted, and what happens when the disk is slow or full, or memory is full. It's proved that memory is checked before each save, but not that the check leaves enough.
+- That a valid new message, pin or template is accepted, and what happens when the disk is slow or full, or memory is full. It's proved that memory is checked before each request's save, and that a report's check sets aside 40 bytes for each group. That this leaves enough to answer, and for operators after a restart, is only measured, by test/restart.stet and, at more sizes, slow/restarts.stet.
 - Datagrams, JSON and the `id`. The limits on sizes are checked on each request, and tested from both sides.
 - That each refusal gets its line, the line's exact text, its error included, and the limit of 20 in a second.
 - Reading the token, and that it isn't in the log, the data or other replies, though a report that holds it is saved like any other. That includes ending a line at `token:` or `token=`, or at an encoded token. Nothing tests how long a guess takes.

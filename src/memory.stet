@@ -15,6 +15,10 @@ const page_size = 4_096
 // A change takes about this many times its size, counting the request that waits for it.
 const memory_per_byte = 8
 
+// A restart adds about 20 bytes to each group, whatever its size. This keeps that from coming out
+// of the operators' share.
+const restart_cost_per_group = 40
+
 // The changes that are waiting for the disk, which the runtime doesn't count as lasting yet.
 shared port Waiting = Changes { add, remove, total }
 default Waiting = Changes {}
@@ -37,9 +41,12 @@ fn Changes.total(self) -> Size { @total_size }
 // Memory that's set aside for one change, until this is dropped.
 pub unique type Room { id: Int } cleanup Waiting.remove(id)
 
-// Fails unless a change of this size fits, along with all those that are still being saved.
-pub fn room_for(size: Size, percent: Int) -> Room {
-  needed = memory_for_answering + memory_per_byte * (Waiting.total() + size)
+// Fails unless a change of this size fits, along with all those that are still being saved, and
+// with what a restart would add to this many groups.
+pub fn room_for(size: Size, percent: Int, groups: Int = 0) -> Room {
+  needed = memory_for_answering
+    + memory_per_byte * (Waiting.total() + size)
+    + restart_cost_per_group * groups
   if serving.lasts_past(percent, needed / page_size) { fail error.other("memory is full") }
   Waiting.add(size)
 }

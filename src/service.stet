@@ -190,9 +190,15 @@ fn group(report: Report) -> Grouped {
 
   sighting = Sighting(report.message, report.frames)
 
-  // Most reports teach nothing, and needn't wait for the disk or for other changes.
-  if database.state().recognize(sighting) is some(known) { return known }
-  _room = memory.room_for(sighting.stored_size(), memory.percent_for_groups)
+  // Most reports teach nothing, and needn't wait for the disk or for other changes. The rest let go
+  // of this State before they wait, or it would stay in memory beside later ones.
+  groups = {
+    saved = database.state()
+    if saved.recognize(sighting) is some(known) { return known }
+    saved.group_count()
+  }
+
+  _room = memory.room_for(sighting.stored_size(), memory.percent_for_groups, groups)
   database.change(rules.no_caller(), (state, _) => {
     // It's the State that gets saved that bears the answer out, and not a copy.
     claim if succeeds { state.backs(result, sighting) }
