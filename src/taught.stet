@@ -70,7 +70,8 @@ pub fn Taught.refile_outdated(edit self) {
   claim every template: Text { @has(template) == (old self).has(template) }
 
   for template in @outdated() {
-    if @has(template) { @lessons.put(template, @new_lesson(template)) }
+    refiled = @new_lesson(template)
+    _ = @lessons.update(template, lesson => { lesson = refiled })
   }
 }
 
