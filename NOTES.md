@@ -20,10 +20,11 @@ None.
 - An unfinished terminal code, such as `ESC[31`, is split like any other text. A code or invisible punctuation ends a word as a comma would, so `'ESC[1mkey'` isn't alone in its quotes. Nor is a word whose opening quote has a mark on it.
 - A terminal link's address is split like any other text, so its words are the message's.
 - After an upgrade, a colored message's old group still takes the same message with its code unfinished: the old group of `a ESC[31m` takes `a ESC[31`. No other message can get such a number.
+- A group that an earlier build started with an invisible character in a word goes on taking what it would have taken then. So the old group of `call to db failed: timeout` with U+200B after it can widen to take `call to db failed: slow`, unless that whole word was pinned.
 - Values don't count toward "the same places" of lookalikes. Only the places where a plain word would vary are compared and opened, and values then vary as in any group. A blank counts among the groups, but is never their "one same word".
 - If several sets of places can open, it's the one that first had enough lookalikes, going from the oldest group.
 - `_`, `/`, `\`, `@` and `%` are part of a word. So are `.`, `-`, `+` and an apostrophe inside one, and a sign before a digit. A mark on any of these, or on their neighbors, makes no difference to that.
-- A run of Chinese or Japanese letters is one word, apart from any digits or Latin letters beside it.
+- A run of Chinese or Japanese letters is one word, apart from any digits or Latin letters beside it. `〆` and the vertical repeat marks (U+3031 to U+3035) count as Latin letters there.
 - A learned blank holds exactly one word, so `Mary Ann` in place of `Mary` leads to another group.
 - Groups are numbered from 1, and never merge or expire. A group's template can change between replies, so identify it by its number.
 - Pinning a word again, teaching a template again and forgetting one that isn't taught all succeed, and change nothing, even if nothing can be saved.

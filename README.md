@@ -108,7 +108,7 @@ Its messages then go to the next template that matches, or back to the learned g
 
 An upgrade keeps each message's number, with these exceptions:
 - **A message that has a terminal code may get a new number once,** when you upgrade from a build that split such codes into words. Its old number goes to no other failure. If you pinned a word like `31mtimeout`, pin `timeout` too.
-- **So may a message whose words or values have changed,** when you upgrade from a build that took invisible characters, `ESC(B` or `ESC\` for parts of words, split half-width katakana at `ｰ`, `ﾞ` and `ﾟ`, or took a run of Chinese or Japanese after a closing quote for a value.
+- **So may a message whose words or values have changed,** when you upgrade from a build without the rules above on invisible characters and marks, `ESC(B` and `ESC\`, closing quotes, and half-width katakana. If you pinned a word with one of those beside it, such as `Btimeout`, pin the word alone too.
 - If a build has newer Unicode tables, a message with a newly assigned character may get a new number.
 
 Saved pins and taught templates go on working, with their numbers. But one that's no longer valid, such as `⚠️ {}`, matches nothing. Such a template is listed, and counts among the 500, until you forget it. A template whose words have changed is saved again at the first start, and the server doesn't start if it can't do that. If you go back to the earlier build, such a template may match nothing there until you forget it and teach it again.
@@ -123,7 +123,7 @@ Since teaching was added, memory counts as full 1 MB sooner, because the program
 
 ## What's proved
 
-In these rules, a word is whatever the server takes for one. That it finds the words a reader would see, and tells plain ones from values, isn't proved. So a pin can miss a word that has an invisible character or an unusual terminal code beside it, and different failures can share a number. REVIEWS.md has such cases.
+In these rules, a word is whatever the server takes for one. That it finds the words a reader would see, and tells plain ones from values, isn't proved. So a pin can miss a word that's joined to something else, as in `b'timeout'` or after a terminal code that isn't listed above, and different failures can share a number. REVIEWS.md's lists for the owner have such cases.
 
 Of every answer to a report, from the parsed request to the reply that's handed to the JSON writer:
 - Filling the template with the values gives the message, byte for byte.
@@ -135,7 +135,7 @@ Of every answer to a report, from the parsed request to the reply that's handed 
 - A learned template with a blank still has one of the message's plain words, unless the message has frames and no plain word at all.
 
 Of every change to the saved data, including any that's added later:
-- A message keeps its number until a word in one of its blanks is pinned, or a template that it matches is taught or forgotten. Teaching and forgetting don't touch the number that it has among the learned groups, or under any one template.
+- A message keeps its number until a word in one of its blanks is pinned, or a template that it matches is taught, forgotten or saved again after an upgrade. Teaching and forgetting don't touch the number that it has among the learned groups, or under any one template.
 - A catch-all has frames, and no plain word.
 - A new group's number is higher than every earlier one, taught or learned.
 - No group or pin is removed, a taught group never changes, and a learned one only changes by gaining or widening blanks. This is also checked before each save.
@@ -155,7 +155,8 @@ Of the lines for refusals:
 They take the word of the library's store, that a change which succeeds is on disk and is read back. They say nothing of a request that panics or runs out of memory, which gets no reply. They're about one build, and take as given its splitting into words, its comparison of two words, its matching of a taught template, and the hashes by which it finds groups.
 
 So these are only tested:
-- **That numbers outlast an upgrade.** Data folders from earlier builds have to give the answers that they gave then. Splitting, terminal codes included, is held to a model that knows 13 characters. For the rest, the tests mostly check that each is treated as in the first release, and not that this is right.
+- **That numbers outlast an upgrade.** Data folders from earlier builds have to give the answers that they gave then, with their pins and taught templates. That includes the templates that a start saves again, and forgetting those that are no longer valid.
+- **How a message is split.** That's held to a model that knows 20 characters, with terminal codes and closing quotes. Every format character, mark and letter of kana is tried too. For the rest, the tests mostly check that each is treated as in the first release, and not that this is right.
 - **That the grouping is as described above,** against a model that shares no code with it. That includes lookalikes, with and without frames, and when a catch-all starts. The limits behind `crowded` have tests of their own.
 - **That teaching is as described above,** against a model that tries every filling of every template. That includes which messages match, where their blanks fall, that a blank has the same words alone as in its message, the reply's template, and that the earlier numbers come back with the earlier templates. Which templates can be taught, the list and the limits have tests of their own.
 - That numbers, pins and taught templates survive restarts, crashes and power cuts, and requests that race.

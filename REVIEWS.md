@@ -1,5 +1,7 @@
 # Reviews
 
+The four bugs below have since been fixed. So have two of the gaps: `ESC(B` and terminal links beside a pinned word, and a token that's logged after `"Token":` or in JSON that's encoded twice. README.md now says how much memory a start takes.
+
 ## 2027-01-07, at 95e4e38
 
 I tried the built server with broken and odd JSON, the largest requests and replies, and messages with emoji, terminal codes, Chinese and Japanese. I also raced 16 clients through 25 kills and restarts, damaged, linked and replaced the data folder, started a second server on it, and filled 32 to 128 MB of memory. I compared some 34,000 taught matches and 600 log lines with models of my own. Every reply that I filled in gave back its message, no race or crash moved or reused a number, and no report took long.
