@@ -108,7 +108,7 @@ Its messages then go to the next template that matches, or back to the learned g
 
 An upgrade keeps each message's number, with these exceptions:
 - **A message that has a terminal code may get a new number once,** when you upgrade from a build that split such codes into words. Its old number goes to no other failure. If you pinned a word like `31mtimeout`, pin `timeout` too.
-- **So may a message whose words or values have changed,** when you upgrade from a build without the rules above on invisible characters and marks, `ESC(B` and `ESC\`, closing quotes, and half-width katakana. If you pinned a word with one of those beside it, such as `Btimeout`, pin the word alone too.
+- **So may a message whose words or values have changed,** when you upgrade from a build without the rules above on invisible characters and marks, `ESC(B` and `ESC\`, closing quotes, and half-width katakana. If you pinned a word together with an invisible character or part of a code, as in `Btimeout`, pin the word alone too.
 - If a build has newer Unicode tables, a message with a newly assigned character may get a new number.
 
 Saved pins and taught templates go on working, with their numbers. But one that's no longer valid, such as `⚠️ {}`, matches nothing. Such a template is listed, and counts among the 500, until you forget it. A template whose words have changed is saved again at the first start, and the server doesn't start if it can't do that. If you go back to the earlier build, such a template may match nothing there until you forget it and teach it again.
@@ -119,7 +119,7 @@ Once a catch-all has been saved, a build without catch-alls refuses to start on 
 
 Since teaching was added, memory counts as full 1 MB sooner, because the program is larger.
 
-**Fewer groups fit in a limit** than before room was kept for a restart: about a fifth fewer of the smallest, and nearly as many large ones. Data that an earlier build has filled may need a higher limit. Until you raise it, known messages are answered, but new ones may be `unavailable`, and so may pinning, teaching and forgetting. A quarter more is enough for those three. Allow twice the old limit for a start on such data.
+**Fewer groups fit in a limit** than before room was kept for a restart: about a fifth fewer if they're as small as can be, and hardly any fewer if they're large. Data that an earlier build has filled may need a higher limit. Until you raise it, known messages are answered, but new ones may be `unavailable`, and so may pinning, teaching and forgetting. A quarter more is enough for those three. Allow twice the old limit for a start on such data.
 
 ## What's proved
 
@@ -156,7 +156,7 @@ They take the word of the library's store, that a change which succeeds is on di
 
 So these are only tested:
 - **That numbers outlast an upgrade.** Data folders from earlier builds have to give the answers that they gave then, with their pins and taught templates. That includes the templates that a start saves again, and forgetting those that are no longer valid.
-- **How a message is split.** That's held to a model that knows 20 characters, with terminal codes and closing quotes. Every format character, mark and letter of kana is tried too. For the rest, the tests mostly check that each is treated as in the first release, and not that this is right.
+- **How a message is split.** That's held to a model that knows 20 characters, with terminal codes and closing quotes. Every format character and mark is tried too, and the kana of both widths. For the rest, the tests mostly check that each is treated as in the first release, and not that this is right.
 - **That the grouping is as described above,** against a model that shares no code with it. That includes lookalikes, with and without frames, and when a catch-all starts. The limits behind `crowded` have tests of their own.
 - **That teaching is as described above,** against a model that tries every filling of every template. That includes which messages match, where their blanks fall, that a blank has the same words alone as in its message, the reply's template, and that the earlier numbers come back with the earlier templates. Which templates can be taught, the list and the limits have tests of their own.
 - That numbers, pins and taught templates survive restarts, crashes and power cuts, and requests that race.
