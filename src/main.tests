@@ -8,61 +8,27 @@ import server/scenarios {
 import ./client { fill }
 import ./model { name }
 import ./protocol
-import ./state { Grouped }
+import ./scenes/harness { Reply, grouped, report, send, token, with_server }
 import ./taught_model
 
 with scenarios
 
-const token = "0123456789abcdef"
-
-fn with_server(files: [(Str, [u8])] = [], scenario: fn()) {
-  settings = ["--listen", "127.0.0.1:8090", "OPERATOR_TOKEN={token}"]
-  scenarios.run(main, settings: settings, files: files, scenario)
-}
-
-// Sends one datagram, and returns the reply, which is empty if there wasn't one.
-fn send(request: [u8], client: Str = "client", patience: Duration = 10s) -> Text {
-  udp_connect_to(client, 8090)
-  write_bytes(client, request, patience).bytes().utf8_lossy()
-}
-
-fn report(message: Str, client: Str = "client") -> Text {
-  send(json.object().put("op", "report").put("message", message).finish(), client)
-}
-
-fn report_from(frames: List<Text>, message: Str) -> Text {
-  send(json.object().put("op", "report").put("message", message).put("frames", frames).finish())
-}
-
-fn pin(word: Str, given_token: Str = token) -> Text {
+fn pin(word: Str, given_token: Str = token) -> Reply {
   send(
     json.object().put("op", "pin").put("token", given_token).put("word", word).finish(),
     "operator",
   )
 }
 
-fn field(reply: Str, key: Str) -> Text? {
-  fields = try json.try_decode<Map<Text, json.RawJson>>(reply)
-  copy (try fields.get(key)).text().trim_chars("\"")
-}
-
-fn group_of(message: Str, client: Str = "client") -> Int? {
-  (try field(report(message, client), "group")).to_int()
-}
-
-fn answer_to(message: Str, frames: List<Text> = ["f"]) -> Grouped {
-  json.decode<Grouped>(report_from(frames, message))
-}
-
 test "a template widens as its words vary, and another failure starts a new one" {
   with_server(() => {
-    expect report("user ann has 5 tries")
+    expect report("user ann has 5 tries").text
       == `{"group":1,"template":"user ann has 5 tries","values":[]}`
-    expect report("user ann has 4 tries")
+    expect report("user ann has 4 tries").text
       == `{"group":1,"template":"user ann has {} tries","values":["4"]}`
-    expect report("user bo has 4 tries")
+    expect report("user bo has 4 tries").text
       == `{"group":1,"template":"user {} has {} tries","values":["bo","4"]}`
-    expect report("disk sda lost 4 blocks")
+    expect report("disk sda lost 4 blocks").text
       == `{"group":2,"template":"disk sda lost 4 blocks","values":[]}`
   })
 }
@@ -72,7 +38,7 @@ test "a client gets its exact message back, however odd" {
     for odd in [`{}`, `}{{`, "\"\\", "\0\r\n\t  ", "e\u{301}\u{2028}\u{feff}", "💥用户"] {
       for count in 1..=2 {
         message = "{odd}{count}{odd} failed {odd}"
-        answer = json.decode<Grouped>(report(message))
+        answer = report(message).answer()
         expect fill(answer.template, answer.values) == message
       }
     }
@@ -85,11 +51,11 @@ test "the server agrees with a model of README.md's rules, across power failures
     for step in model.steps(seed) {
       match step {
         :report(sent) => {
-          answer = json.decode<Grouped>(report_from(sent.frames(), sent.message()))
+          answer = report(sent.message(), sent.frames()).answer()
           expect (answer.group, answer.template, answer.values) == expected.answer(sent)
         }
         :pin(word) => {
-          expect field(pin(word.text), "pinned") == word.text
+          expect pin(word.text).field("pinned") == word.text
           expected.pin(word)
         }
         :restart => {
@@ -105,14 +71,14 @@ fn follow_error(n: Int) -> Text { "user {name(2 * n)} can't follow {name(2 * n +
 
 test "the lookalikes of one failure don't put other failures together" {
   with_server(() => {
-    for n in 1..=20 { expect answer_to(follow_error(n)).group == n }
+    for n in 1..=20 { expect report(follow_error(n), ["f"]).group() == n }
     for n in 21..=22 {
-      answer = answer_to(follow_error(n))
+      answer = report(follow_error(n), ["f"]).answer()
       expect (answer.group, answer.template) == (21, `user {} can't follow {}`)
     }
 
     for at, message in ["user table is now locked", "user quota has been exceeded"] {
-      expect answer_to(message) == Grouped { group: 22 + at, template: message, values: [] }
+      expect report(message, ["f"]).answer() == grouped(22 + at, message)
     }
   })
 }
@@ -120,45 +86,48 @@ test "the lookalikes of one failure don't put other failures together" {
 test "codes from the same frames mix after 20 groups, until they're pinned" {
   with_server(() => {
     for minute in 0..20 {
-      expect answer_to("08:{minute.zero_pad(2)} ORA-00942").group == minute + 1
+      expect report("08:{minute.zero_pad(2)} ORA-00942", ["f"]).group() == minute + 1
     }
 
-    expect answer_to("08:20 ORA-00942")
-      == Grouped { group: 21, template: `{}:{} {}`, values: ["08", "20", "ORA-00942"] }
+    expect report("08:20 ORA-00942", ["f"]).answer()
+      == grouped(21, `{}:{} {}`, ["08", "20", "ORA-00942"])
 
     power_loss()
     start([])
-    expect answer_to("09:30 ORA-01017").group == 21
+    expect report("09:30 ORA-01017", ["f"]).group() == 21
 
-    expect field(pin("ORA-01017"), "pinned") == "ORA-01017"
-    expect answer_to("09:30 ORA-01017")
-      == Grouped { group: 22, template: `{}:{} ORA-01017`, values: ["09", "30"] }
-    expect answer_to("09:31 disk") == Grouped { group: 23, template: "09:31 disk", values: [] }
+    expect pin("ORA-01017").field("pinned") == "ORA-01017"
+    expect report("09:30 ORA-01017", ["f"]).answer() == grouped(22, `{}:{} ORA-01017`, ["09", "30"])
+    expect report("09:31 disk", ["f"]).answer() == grouped(23, "09:31 disk")
   })
 }
 
 test "clients that report at once agree on one number for each failure" {
   with_server(() => {
     messages = ["disk 1 is full", "bad password", "disk 2 is full"]
-    numbers = simulate(only: [], () => tasks.map(messages, message => group_of(message, message)))
+    numbers = simulate(
+      only: [],
+      () => tasks.map(messages, message => report(message, client: message).group()),
+    )
     expect numbers == [1, 2, 1] or numbers == [2, 1, 2]
   })
 }
 
 test "a reply has its request's id, even if it's a refusal" {
   with_server(() => {
-    expect field(send(`{"op":"report","id":"a1","message":"disk full"}`), "id") == "a1"
-    expect field(send(`{"op":"report","id":"a2"}`), "id") == "a2"
+    expect send(`{"op":"report","id":"a1","message":"disk full"}`).field("id") == "a1"
+    expect send(`{"op":"report","id":"a2"}`).field("id") == "a2"
   })
 }
 
 test "messages with different frames get different numbers" {
   with_server(() => {
     numbers = [`["a","b"]`, `["b","a"]`, `["ab"]`, `[]`, `[""]`, `["a","b"]`].map(frames => {
-      field(send(`{"op":"report","message":"disk full","frames":` + frames + "}"), "group")
+      send(`{"op":"report","message":"disk full","frames":` + frames + "}").group()
     })
 
-    expect numbers == ["1", "2", "3", "4", "5", "1"]
+    expect numbers == [1, 2, 3, 4, 5, 1]
+    expect report("disk full").group() == 4
   })
 }
 
@@ -174,11 +143,11 @@ test "a bad request is refused, and takes no number" {
       `{"op":"report","message":"x","frame":["a"]}`,
       `{"op":"report","message":"x","id":7}`,
     ] {
-      expect field(send(request), "error") == "bad_request"
+      expect send(request).error() == "bad_request"
     }
 
-    expect field(report("x".repeat(8_193)), "error") == "bad_request"
-    expect group_of("x".repeat(8_192)) == 1
+    expect report("x".repeat(8_193)).error() == "bad_request"
+    expect report("x".repeat(8_192)).group() == 1
   })
 }
 
@@ -197,7 +166,7 @@ test "a request is refused if any one of its fields has the wrong type, or is th
       for bad in ["7", "true", `{}`, "[7]", "[".repeat(200) + "]".repeat(200), twice] {
         members =
           fields.map(((key, value)) => "\"{key}\":" + if key == spoiled { bad } else { value })
-        expect field(send(`{` + members.join(",") + "}"), "error") == "bad_request"
+        expect send(`{` + members.join(",") + "}").error() == "bad_request"
       }
     }
   })
@@ -205,14 +174,13 @@ test "a request is refused if any one of its fields has the wrong type, or is th
 
 test "a report may have 100 frames, and no more" {
   with_server(() => {
-    expect field(report_from(List.filled(101, "f"), "disk full"), "error") == "bad_request"
+    expect report("disk full", List.filled(101, "f")).error() == "bad_request"
 
     // The last frame counts as much as the first.
-    numbers = ["f", "g", "f"].map(last => {
-      field(report_from(List.filled(99, "f") + [last], "disk full"), "group")
-    })
+    numbers =
+      ["f", "g", "f"].map(last => { report("disk full", List.filled(99, "f") + [last]).group() })
 
-    expect numbers == ["1", "2", "1"]
+    expect numbers == [1, 2, 1]
   })
 }
 
@@ -224,64 +192,64 @@ test "an id may have 128 bytes, and a request with a longer one does nothing" {
       `"op":"pin","word":"404","token":"` + token + `"}`,
     ] {
       refusal = send(`{"id":"` + longest + `x",` + rest)
-      expect field(refusal, "error") == "bad_request" and field(refusal, "id") is none
+      expect refusal.error() == "bad_request" and refusal.field("id") is none
     }
 
     reply = send(`{"id":"` + longest + `","op":"report","message":"status 404"}`)
-    expect field(reply, "id") == longest and field(reply, "group") == "1"
-    expect group_of("status 500") == 1
+    expect reply.field("id") == longest and reply.group() == 1
+    expect report("status 500").group() == 1
   })
 }
 
 test "the limits on a message and a pinned word count bytes" {
   with_server(() => {
-    expect field(report("é".repeat(4_096) + "x"), "error") == "bad_request"
-    expect group_of("é".repeat(4_096)) == 1
-    expect field(pin("é".repeat(512) + "x"), "error") == "bad_request"
-    expect field(pin("é".repeat(512)), "pinned") == "é".repeat(512)
+    expect report("é".repeat(4_096) + "x").error() == "bad_request"
+    expect report("é".repeat(4_096)).group() == 1
+    expect pin("é".repeat(512) + "x").error() == "bad_request"
+    expect pin("é".repeat(512)).field("pinned") == "é".repeat(512)
   })
 }
 
 test "a datagram that isn't a request gets no reply, and nor does a reply" {
   with_server(() => {
-    for junk in ["hello", "[]", `{}`, `{"op":`] { expect send(junk) == "" }
-    expect send([0, 1, 255]) == ""
-    expect send(report("disk full")) == ""
-    expect send(send(`{"op":"forget"}`)) == ""
+    for junk in ["hello", "[]", `{}`, `{"op":`] { expect send(junk).text == "" }
+    expect send([0, 1, 255]).text == ""
+    expect send(report("disk full").text).text == ""
+    expect send(send(`{"op":"forget"}`).text).text == ""
   })
 }
 
 test "numbers survive a power failure" {
   with_server(() => {
-    expect group_of("disk full") == 1
-    expect group_of("connection refused") == 2
+    expect report("disk full").group() == 1
+    expect report("connection refused").group() == 2
 
     power_loss()
     start([])
-    expect group_of("bad password") == 3
-    expect group_of("connection refused") == 2
+    expect report("bad password").group() == 3
+    expect report("connection refused").group() == 2
   })
 }
 
 test "a pin takes its word out of a group that had mixed it in, and survives a power failure" {
   with_server(() => {
-    expect group_of("the payment was declined") == 1
-    expect group_of("the payment was duplicated") == 1
-    for _ in 0..2 { expect pin("duplicated") == `{"pinned":"duplicated"}` }
+    expect report("the payment was declined").group() == 1
+    expect report("the payment was duplicated").group() == 1
+    for _ in 0..2 { expect pin("duplicated").text == `{"pinned":"duplicated"}` }
 
     power_loss()
     start([])
-    expect group_of("the payment was duplicated") == 2
-    expect group_of("the payment was declined") == 1
+    expect report("the payment was duplicated").group() == 2
+    expect report("the payment was declined").group() == 1
   })
 }
 
 test "a pin holds for a word in color" {
   with_server(() => {
-    for word in ["timeout", "denied"] { expect field(pin(word), "pinned") == word }
+    for word in ["timeout", "denied"] { expect pin(word).field("pinned") == word }
 
     answers = ["timeout", "denied", "slow", "busy"].map(word => {
-      answer_to("call to db failed \u{1b}[31m{word}\u{1b}[0m")
+      report("call to db failed \u{1b}[31m{word}\u{1b}[0m", ["f"]).answer()
     })
 
     expect answers.map(answer => answer.group) == [1, 2, 3, 3]
@@ -292,16 +260,15 @@ test "a pin holds for a word in color" {
 
 test "a terminal code is punctuation, unless it's unfinished" {
   with_server(() => {
-    expect answer_to("connection \u{1b}[31mrefused\u{1b}[0m").group == 1
-    expect answer_to("connection \u{1b}[31mreset\u{1b}[0m").group == 2
+    expect report("connection \u{1b}[31mrefused\u{1b}[0m", ["f"]).group() == 1
+    expect report("connection \u{1b}[31mreset\u{1b}[0m", ["f"]).group() == 2
 
     label = "\u{1b}[01;31m\u{1b}[Kerror\u{1b}[m"
-    expect answer_to("{label} 7").group == 3
-    expect answer_to("{label} 8") == Grouped { group: 3, template: label + ` {}`, values: ["8"] }
+    expect report("{label} 7", ["f"]).group() == 3
+    expect report("{label} 8", ["f"]).answer() == grouped(3, label + ` {}`, ["8"])
 
-    expect answer_to("a \u{1b}[31").group == 4
-    expect answer_to("a \u{1b}[32")
-      == Grouped { group: 4, template: "a \u{1b}[\{\}", values: ["32"] }
+    expect report("a \u{1b}[31", ["f"]).group() == 4
+    expect report("a \u{1b}[32", ["f"]).answer() == grouped(4, "a \u{1b}[\{\}", ["32"])
   })
 }
 
@@ -318,10 +285,10 @@ test "a pin holds for a word that has something invisible beside it" {
   )
 
   with_server(() => {
-    for word in ["timeout", "denied"] { expect field(pin(word), "pinned") == word }
+    for word in ["timeout", "denied"] { expect pin(word).field("pinned") == word }
 
     answers =
-      ["timeout", "denied", "slow", "busy"].map(word => answer_to(form.replace("W", word), []))
+      ["timeout", "denied", "slow", "busy"].map(word => report(form.replace("W", word)).answer())
     expect answers.map(answer => answer.group) == [1, 2, 3, 3]
     expect answers[3].values == ["busy"]
   })
@@ -337,12 +304,12 @@ test "something invisible is no word for two failures to have in common" {
       "connection refused\u{1b}(B\u{1b}[m",
       "connection reset\u{1b}(B\u{1b}[m",
     ] {
-      expect group_of(message) == at + 1
+      expect report(message).group() == at + 1
     }
 
-    expect field(send(about("teach", warning + ` {}`)), "error") == "bad_request"
-    for word in ["a\u{200c}b", "cafe\u{301}"] { expect field(pin(word), "pinned") == word }
-    expect field(pin("timeout\u{200b}"), "error") == "bad_request"
+    expect send(about("teach", warning + ` {}`)).error() == "bad_request"
+    for word in ["a\u{200c}b", "cafe\u{301}"] { expect pin(word).field("pinned") == word }
+    expect pin("timeout\u{200b}").error() == "bad_request"
   })
 }
 
@@ -351,40 +318,38 @@ test "Chinese between two quoted names isn't a value" {
   (opening, closing) = each(("“", "”"), ("「", "」"), ("\"", "\""), ("'", "'"))
   with_server(() => {
     for (message, number) in [("文件<a.txt>不存在于<docs>", 1), ("文件<a.txt>已存在于<docs>", 2)] {
-      expect group_of(message.replace("<", opening).replace(">", closing)) == number
+      expect report(message.replace("<", opening).replace(">", closing)).group() == number
     }
 
-    answer = answer_to("文件{opening}报告{closing}不存在于{opening}文档{closing}", [])
+    answer = report("文件{opening}报告{closing}不存在于{opening}文档{closing}").answer()
     expect answer.group == 1 and answer.values == ["报告", "文档"]
     for n in 0..1_100 {
-      expect group_of("{opening}f{n}.txt{closing}不存在于{opening}docs{closing}") == 3
+      expect report("{opening}f{n}.txt{closing}不存在于{opening}docs{closing}").group() == 3
     }
   })
 }
 
 test "a run of half-width katakana is one word" {
   with_server(() => {
-    for word in ["ｴﾗｰ", "テ\u{3099}ータ"] { expect field(pin(word), "pinned") == word }
+    for word in ["ｴﾗｰ", "テ\u{3099}ータ"] { expect pin(word).field("pinned") == word }
 
-    expect group_of("ｻｰﾊﾞｰ停止") == 1
-    expect group_of("ｻｰﾊﾞｰ過負荷") == 2
-    expect group_of("ｻｰﾊﾞｰ3停止") == 3
-    expect answer_to("ｻｰﾊﾞｰ4停止", []) == grouped(3, `ｻｰﾊﾞｰ{}停止`, ["4"])
+    expect report("ｻｰﾊﾞｰ停止").group() == 1
+    expect report("ｻｰﾊﾞｰ過負荷").group() == 2
+    expect report("ｻｰﾊﾞｰ3停止").group() == 3
+    expect report("ｻｰﾊﾞｰ4停止").answer() == grouped(3, `ｻｰﾊﾞｰ{}停止`, ["4"])
   })
 }
 
 test "only an operator can pin" {
   with_server(() => {
-    for guess in ["", token[1..], "{token}0"] {
-      expect field(pin("404", guess), "error") == "forbidden"
-    }
+    for guess in ["", token[1..], "{token}0"] { expect pin("404", guess).error() == "forbidden" }
 
-    expect group_of("status 404") == 1 and group_of("status 500") == 1
+    expect report("status 404").group() == 1 and report("status 500").group() == 1
   })
 }
 
 // Returns the replies that someone gets who doesn't have the token.
-fn outsider_replies() -> List<Text> {
+fn outsider_replies() -> List<Reply> {
   guesses = ["", "0", "0123456789abcdeF", "1123456789abcdef", "0123456789ABCDEF", "{token} "]
   guesses.map(guess => pin("404", guess)) + [
     report("status 404"),
@@ -397,7 +362,7 @@ fn outsider_replies() -> List<Text> {
 test "an outsider gets the same replies whatever the token is" {
   with_server(() => {
     replies = outsider_replies()
-    expect replies.count(reply => field(reply, "error") == "forbidden") == 6
+    expect replies.count(reply => reply.error() == "forbidden") == 6
 
     start([
       "OPERATOR_TOKEN=another-token-of-another-size", "--listen", "127.0.0.1:8090", "--data",
@@ -410,15 +375,15 @@ test "an outsider gets the same replies whatever the token is" {
 test "the token is never logged or saved, even if its request fails" {
   with_server(() => {
     since = checkpoint()
-    expect field(pin("declined"), "pinned") == "declined"
-    expect field(pin("two words"), "error") == "bad_request"
-    expect field(pin("denied", "{token}-mistyped"), "error") == "forbidden"
+    expect pin("declined").field("pinned") == "declined"
+    expect pin("two words").error() == "bad_request"
+    expect pin("denied", "{token}-mistyped").error() == "forbidden"
     teach(`a {}`)
-    expect field(send(about("teach", "no blank")), "error") == "bad_request"
+    expect send(about("teach", "no blank")).error() == "bad_request"
     expect templates() == [`a {}`]
     set_disk_fault(:full)
-    expect field(pin("denied"), "error") == "unavailable"
-    expect field(send(about("forget", `a {}`)), "error") == "unavailable"
+    expect pin("denied").error() == "unavailable"
+    expect send(about("forget", `a {}`)).error() == "unavailable"
 
     expect since.was_logged("can't save a change") and count_writes_containing("declined") > 0
     expect since.places_reached(token) == [] and count_writes_containing(token) == 0
@@ -429,23 +394,23 @@ test "the token is never logged or saved, even if its request fails" {
 test "only a single word can be pinned" {
   with_server(() => {
     for text in ["", " ", "not found", "timeout:", "x".repeat(1_025)] {
-      expect field(pin(text), "error") == "bad_request"
+      expect pin(text).error() == "bad_request"
     }
 
-    expect field(pin("x".repeat(1_024)), "pinned") == "x".repeat(1_024)
+    expect pin("x".repeat(1_024)).field("pinned") == "x".repeat(1_024)
   })
 }
 
 test "a pin holds from its reply on, whatever was reported at the same time" {
   with_server(() => {
-    expect group_of("status 500") == 1
+    expect report("status 500").group() == 1
     (_, later) = simulate(
       only: [],
       () => tasks.all(
-        () => group_of("status 404", "racer"),
+        () => report("status 404", client: "racer").group(),
         () => {
-          expect field(pin("404"), "pinned") == "404"
-          group_of("status 404")
+          expect pin("404").field("pinned") == "404"
+          report("status 404").group()
         },
       ),
     )
@@ -464,49 +429,49 @@ test "the server doesn't start without a long token" {
 
 test "with a full disk, known messages are answered and new ones get no number" {
   with_server(() => {
-    expect group_of("bad password") == 1
+    expect report("bad password").group() == 1
     set_disk_fault(:full)
-    expect field(report("connection refused"), "error") == "unavailable"
-    expect group_of("bad password") == 1
+    expect report("connection refused").error() == "unavailable"
+    expect report("bad password").group() == 1
 
     set_disk_fault(:ok)
-    expect group_of("connection refused") == 2
+    expect report("connection refused").group() == 2
   })
 }
 
 test "with a full disk, an operator can still pin a word" {
   with_server(() => {
-    expect group_of("status 500") == 1 and group_of("status 404") == 1
+    expect report("status 500").group() == 1 and report("status 404").group() == 1
 
     // Unlike `set_disk_fault(:full)`, this lets the store use the room that it had set aside.
     scenarios.main_host().edit_disk(disk => { disk.free_bytes = 0 })
-    expect field(report("connection refused"), "error") == "unavailable"
-    expect pin("404") == `{"pinned":"404"}`
+    expect report("connection refused").error() == "unavailable"
+    expect pin("404").text == `{"pinned":"404"}`
 
     // The pin holds, though there's no room for the group that its word now needs.
-    expect field(report("status 404"), "error") == "unavailable"
-    expect group_of("status 500") == 1
+    expect report("status 404").error() == "unavailable"
+    expect report("status 500").group() == 1
 
     power_loss()
     scenarios.main_host().edit_disk(disk => { disk.free_bytes = 100_000_000 })
     start([])
-    expect group_of("status 404") == 2
+    expect report("status 404").group() == 2
   })
 }
 
 test "if the disk takes no writes at all, a new pin is refused and an old one is confirmed" {
   with_server(() => {
-    expect pin("404") == `{"pinned":"404"}`
+    expect pin("404").text == `{"pinned":"404"}`
     set_disk_fault(:full)
-    expect field(pin("500"), "error") == "unavailable"
-    expect pin("404") == `{"pinned":"404"}`
+    expect pin("500").error() == "unavailable"
+    expect pin("404").text == `{"pinned":"404"}`
   })
 }
 
 test "a report is answered even if its save outlasts the request's 5 seconds" {
   with_server(() => {
     set_disk_fault(:slow(7s))
-    expect field(send(`{"op":"report","message":"disk full"}`, patience: 60s), "group") == "1"
+    expect send(`{"op":"report","message":"disk full"}`, patience: 60s).group() == 1
   })
 }
 
@@ -522,20 +487,20 @@ fn each_save() -> (Text, Text) {
 
 test "a request that can't be saved is told to try again, and then succeeds" {
   with_server(() => {
-    expect group_of("status 500") == 1
+    expect report("status 500").group() == 1
     (request, answer) = each_save()
     set_disk_fault(each<scenarios.DiskFault>(:full, :error))
-    expect field(send(request), "error") == "unavailable"
+    expect send(request).error() == "unavailable"
 
     set_disk_fault(:ok)
     start([])
-    expect send(request).ends_with(answer)
+    expect send(request).text.ends_with(answer)
   })
 }
 
 test "however slow a save is, everyone who waits for it gets the answer" {
   with_server(() => {
-    expect group_of("status 500") == 1
+    expect report("status 500").group() == 1
     (request, answer) = each_save()
     set_disk_fault(:slow(each(1s, 5s, 6s, 20s)))
     replies = tasks.map_index(3, i => {
@@ -543,16 +508,16 @@ test "however slow a save is, everyone who waits for it gets the answer" {
       send(request, "client-{i}", 60s)
     })
 
-    for reply in replies { expect reply.ends_with(answer) }
+    for reply in replies { expect reply.text.ends_with(answer) }
   })
 }
 
 test "with DATA_THERE, the server starts with its data and not without" {
   with_server(() => {
-    expect group_of("disk full") == 1
+    expect report("disk full").group() == 1
     send_sigterm()
     start(["DATA_THERE=1"])
-    expect group_of("bad password") == 2
+    expect report("bad password").group() == 2
 
     send_sigterm()
     since = checkpoint()
@@ -567,7 +532,7 @@ test "a number isn't told to anyone before it's on disk" {
     (numbers, _) = tasks.all(
       () => tasks.map_index(3, i => {
         wait(200ms * i)
-        group_of("bad password", "client-{i}")
+        report("bad password", client: "client-{i}").group()
       }),
       () => {
         wait(1s)
@@ -582,14 +547,14 @@ test "a number isn't told to anyone before it's on disk" {
 test "whatever fails, a number that was given out stays with its failure" {
   with_server(() => {
     messages = ["disk 1 is full", "bad password", "disk 2 is full"]
-    numbers = simulate(() => messages.map(message => group_of(message, message)))
-    newcomer = group_of("connection refused") else panic("the server didn't recover")
+    numbers = simulate(() => messages.map(message => report(message, client: message).group()))
+    newcomer = report("connection refused").group() else panic("the server didn't recover")
 
     power_loss()
     start([])
-    expect group_of("connection refused") == newcomer
+    expect report("connection refused").group() == newcomer
     for at, message in messages {
-      number = group_of(message) else panic("the server didn't recover")
+      number = report(message).group() else panic("the server didn't recover")
       expect number != newcomer
       expect numbers[at] is none or numbers[at] == number
     }
@@ -598,10 +563,10 @@ test "whatever fails, a number that was given out stays with its failure" {
 
 test "whatever fails, a confirmed pin is kept" {
   with_server(() => {
-    expect group_of("status 500") == 1
+    expect report("status 500").group() == 1
     reply = simulate(() => pin("404"))
-    number = group_of("status 404")
-    expect number == 2 or (number == 1 and field(reply, "pinned") is none)
+    number = report("status 404").group()
+    expect number == 2 or (number == 1 and reply.field("pinned") is none)
   })
 }
 
@@ -610,7 +575,7 @@ test "a shutdown answers a request that has begun" {
     since = checkpoint()
     set_disk_fault(:slow(1s))
     (number, _) = tasks.all(
-      () => group_of("disk full"),
+      () => report("disk full").group(),
       () => {
         wait(100ms)
         send_sigterm()
@@ -634,7 +599,7 @@ test "a shutdown refuses a request that the disk holds up, and ends after 10 sec
         Clock.monotonic() - began
       },
     )
-    expect field(reply, "error") == "unavailable"
+    expect reply.error() == "unavailable"
     expect took < 11s and since.exit_codes() == [0]
   })
 }
@@ -646,19 +611,19 @@ fn about(op: Str, template: Str, given_token: Str = token) -> Text {
 }
 
 fn teach(template: Str) {
-  expect send(about("teach", template), "operator")
+  expect send(about("teach", template), "operator").text
     == json.object().put("taught", template).finish()
 }
 
 fn forget(template: Str) {
-  expect send(about("forget", template), "operator")
+  expect send(about("forget", template), "operator").text
     == json.object().put("forgotten", template).finish()
 }
 
 fn templates(after: Text? = none) -> List<Text> {
   var request = json.object().put("op", "templates").put("token", token)
   if after is some(text) { request = request.put("after", text) }
-  json.decode<protocol.Templates>(send(request.finish(), "operator")).templates
+  json.decode<protocol.Templates>(send(request.finish(), "operator").text).templates
 }
 
 test "a template that can't be taught is refused, with the reason" {
@@ -676,7 +641,7 @@ test "a template that can't be taught is refused, with the reason" {
       (`{} ` + "a".repeat(1_022), "1024 bytes"),
     ] {
       for op in ["teach", "forget"] {
-        refusal = json.decode<protocol.Refusal>(send(about(op, template)))
+        refusal = json.decode<protocol.Refusal>(send(about(op, template)).text)
         expect refusal.error == :bad_request and refusal.detail.contains(reason)
       }
     }
@@ -694,11 +659,11 @@ test "only an operator can teach, forget or list" {
       for guess in ["", token[1..], "{token}0"] {
         listing = json.object().put("op", "templates").put("token", guess).finish()
         for request in [about("teach", `a {}`, guess), about("forget", `a {}`, guess), listing] {
-          expect send(request) == `{"error":"forbidden","detail":"wrong token"}`
+          expect send(request).text == `{"error":"forbidden","detail":"wrong token"}`
         }
       }
 
-      expect field(send(`{"op":"templates"}`), "error") == "bad_request"
+      expect send(`{"op":"templates"}`).error() == "bad_request"
       expect templates() == taught
     }
   })
@@ -709,7 +674,7 @@ fn numbered(n: Int) -> Text { "t{n.zero_pad(3)} " + `{}` }
 test "500 templates may be taught, and they're listed ten at a time" {
   with_server(() => {
     for n in 0..500 { teach(numbered(n)) }
-    expect field(send(about("teach", numbered(500))), "error") == "crowded"
+    expect send(about("teach", numbered(500))).error() == "crowded"
     teach(numbered(7))
 
     expect templates() == List.filled_by(10, n => numbered(n))
@@ -725,7 +690,7 @@ test "500 templates may be taught, and they're listed ten at a time" {
 
     // The refusal needs no save, so nothing runs into this fault.
     set_disk_fault(:full, optional: true)
-    expect field(send(about("teach", numbered(0))), "error") == "crowded"
+    expect send(about("teach", numbered(0))).error() == "crowded"
   })
 }
 
@@ -734,8 +699,8 @@ test "operators who teach at once can't pass the limit" {
     for n in 0..499 { teach(numbered(n)) }
     set_disk_fault(:slow(1s))
     replies = tasks.map_index(3, i => send(about("teach", numbered(499 + i)), "operator-{i}"))
-    expect replies.count(reply => field(reply, "error") == "crowded") == 2
-    expect templates(numbered(498)) == replies.filter_map(reply => field(reply, "taught"))
+    expect replies.count(reply => reply.error() == "crowded") == 2
+    expect templates(numbered(498)) == replies.filter_map(reply => reply.field("taught"))
   })
 }
 
@@ -758,7 +723,7 @@ test "with a full disk, an operator can still teach and forget" {
   with_server(() => {
     teach(`a {}`)
     scenarios.main_host().edit_disk(disk => { disk.free_bytes = 0 })
-    expect field(report("connection refused"), "error") == "unavailable"
+    expect report("connection refused").error() == "unavailable"
     teach(`b {}`)
     forget(`a {}`)
 
@@ -773,8 +738,8 @@ test "if the disk takes no writes at all, only a repeated teaching or forgetting
   with_server(() => {
     teach(`a {}`)
     set_disk_fault(:full)
-    expect field(send(about("teach", `b {}`)), "error") == "unavailable"
-    expect field(send(about("forget", `a {}`)), "error") == "unavailable"
+    expect send(about("teach", `b {}`)).error() == "unavailable"
+    expect send(about("forget", `a {}`)).error() == "unavailable"
     teach(`a {}`)
     forget(`b {}`)
     expect templates() == [`a {}`]
@@ -793,65 +758,62 @@ test "whatever fails, the last teaching or forgetting is kept if it was confirme
 
     power_loss()
     start([])
-    if field(reply, "taught") is not none { expect templates() == [`a {}`] }
-    if field(reply, "forgotten") is not none { expect templates() == [] }
+    if reply.field("taught") is not none { expect templates() == [`a {}`] }
+    if reply.field("forgotten") is not none { expect templates() == [] }
   })
 }
 
 // ## Reports that match a taught template
 
-fn grouped(group: Int, template: Str, values: List<Text> = []) -> Grouped {
-  Grouped { group, template, values }
-}
-
 test "a taught blank holds any text, and each list of frames has its own group" {
   with_server(() => {
     teach(`bad payload {}`)
     for payload in [`{"a": 1}`, "[1, 2, 3]", ""] {
-      expect answer_to("bad payload {payload}") == grouped(1, `bad payload {}`, [payload])
+      expect report("bad payload {payload}", ["f"]).answer()
+        == grouped(1, `bad payload {}`, [payload])
     }
 
-    expect answer_to("bad payload") == grouped(2, "bad payload")
-    expect answer_to("bad payload x", ["g"]).group == 3
-    expect answer_to("bad payload x", []).group == 4
+    expect report("bad payload", ["f"]).answer() == grouped(2, "bad payload")
+    expect report("bad payload x", ["g"]).group() == 3
+    expect report("bad payload x").group() == 4
   })
 }
 
 test "forgetting brings back the learned numbers, and teaching again brings back its own" {
   with_server(() => {
     messages = ["no items [1]", "no items [1, 2]", "no items [7, 8, 9]"]
-    expect answer_to(messages[0]).group == 1 and answer_to(messages[1]).group == 2
+    expect report(messages[0], ["f"]).group() == 1 and report(messages[1], ["f"]).group() == 2
 
     teach(`no items [{}]`)
-    for message in messages { expect answer_to(message).group == 3 }
+    for message in messages { expect report(message, ["f"]).group() == 3 }
 
     forget(`no items [{}]`)
     power_loss()
     start([])
     for at, number in [1, 2, 4] {
-      expect answer_to(messages[at]) == grouped(number, messages[at])
+      expect report(messages[at], ["f"]).answer() == grouped(number, messages[at])
     }
 
     teach(`no items [{}]`)
-    expect answer_to("no items []").group == 3
+    expect report("no items []", ["f"]).group() == 3
   })
 }
 
 test "a taught blank is cut around its pinned words, and each arrangement has its own group" {
   with_server(() => {
     teach(`call {} failed: {}`)
-    expect answer_to("call db failed: read timeout (5 s)").group == 1
-    for word in ["timeout", "failed"] { expect field(pin(word), "pinned") == word }
+    expect report("call db failed: read timeout (5 s)", ["f"]).group() == 1
+    for word in ["timeout", "failed"] { expect pin(word).field("pinned") == word }
 
-    expect answer_to("call db failed: read timeout (5 s)")
+    expect report("call db failed: read timeout (5 s)", ["f"]).answer()
       == grouped(2, `call {} failed: {}timeout{}`, ["db", "read ", " (5 s)"])
-    expect answer_to("call the cache failed: timeout")
+    expect report("call the cache failed: timeout", ["f"]).answer()
       == grouped(2, `call {} failed: timeout`, ["the cache"])
-    expect answer_to("call timeout failed: no route")
+    expect report("call timeout failed: no route", ["f"]).answer()
       == grouped(3, `call timeout failed: {}`, ["no route"])
-    expect answer_to("call db failed: timeout, timeout")
+    expect report("call db failed: timeout, timeout", ["f"]).answer()
       == grouped(4, `call {} failed: timeout{}timeout`, ["db", ", "])
-    expect answer_to("call db failed: timeouts")
+    expect report("call db failed: timeouts", ["f"]).answer()
       == grouped(1, `call {} failed: {}`, ["db", "timeouts"])
   })
 }
@@ -859,42 +821,44 @@ test "a taught blank is cut around its pinned words, and each arrangement has it
 test "the most fixed text wins, then byte order, and a blank takes as little as it can" {
   with_server(() => {
     teach(`copy {} to {}`)
-    expect answer_to("copy a to b to c") == grouped(1, `copy {} to {}`, ["a", "b to c"])
+    expect report("copy a to b to c", ["f"]).answer()
+      == grouped(1, `copy {} to {}`, ["a", "b to c"])
 
     teach(`copy {} to disk {}`)
-    expect answer_to("copy a to b to disk 2") == grouped(2, `copy {} to disk {}`, ["a to b", "2"])
+    expect report("copy a to b to disk 2", ["f"]).answer()
+      == grouped(2, `copy {} to disk {}`, ["a to b", "2"])
 
     teach(`{} up`)
     teach(`up {}`)
-    expect answer_to("up and up") == grouped(3, `up {}`, ["and up"])
+    expect report("up and up", ["f"]).answer() == grouped(3, `up {}`, ["and up"])
   })
 }
 
 test "a taught blank can't split a word, and may stand between braces" {
   with_server(() => {
     teach(`用户{}不存在`)
-    expect answer_to("用户ann lee不存在") == grouped(1, `用户{}不存在`, ["ann lee"])
-    expect answer_to("用户张三不存在") == grouped(2, "用户张三不存在")
+    expect report("用户ann lee不存在", ["f"]).answer() == grouped(1, `用户{}不存在`, ["ann lee"])
+    expect report("用户张三不存在", ["f"]).answer() == grouped(2, "用户张三不存在")
 
     teach(`bad {{{}}}`)
-    expect answer_to(`bad {a: {b}}`) == grouped(3, `bad {{{}}}`, [`a: {b}`])
+    expect report(`bad {a: {b}}`, ["f"]).answer() == grouped(3, `bad {{{}}}`, [`a: {b}`])
   })
 }
 
 test "teaching gives a crowded message a number, and a template may have a hundred blanks" {
   set_time_limit(120s)
   with_server(() => {
-    for n in 1..=1_000 { expect group_of("{n} ORA-00942") == n }
-    expect field(report("1001 ORA-00942"), "error") == "crowded"
+    for n in 1..=1_000 { expect report("{n} ORA-00942").group() == n }
+    expect report("1001 ORA-00942").error() == "crowded"
 
     teach(`{} ORA-00942`)
-    expect answer_to("1001 ORA-00942", []) == grouped(1_001, `{} ORA-00942`, ["1001"])
+    expect report("1001 ORA-00942").answer() == grouped(1_001, `{} ORA-00942`, ["1001"])
 
     template = "x" + ` {} a`.repeat(100) + ` {} b`
     teach(template)
     message = "x" + " a".repeat(4_000)
-    expect answer_to(message) == grouped(1_002, message)
-    expect answer_to(message + " b")
+    expect report(message, ["f"]).answer() == grouped(1_002, message)
+    expect report(message + " b", ["f"]).answer()
       == grouped(1_003, template, List<Text>.filled(100, "a") + ["a" + " a".repeat(3_799)])
   })
 }
@@ -905,7 +869,7 @@ test "teaching agrees with a model of README.md's rules, across power failures" 
     for step in taught_model.steps(seed, 40) {
       match step {
         :report(message, frames) =>
-          expect answer_to(message, frames) == expected.answer(message, frames)
+          expect report(message, frames).answer() == expected.answer(message, frames)
         :teach(template) => {
           teach(template)
           expected.teach(template)
@@ -915,7 +879,7 @@ test "teaching agrees with a model of README.md's rules, across power failures" 
           expected.forget(template)
         }
         :pin(word) => {
-          expect field(pin(word), "pinned") == word
+          expect pin(word).field("pinned") == word
           expected.pin(word)
         }
         :restart => {
@@ -931,24 +895,24 @@ test "a taught template that's full is crowded, and its known groups are still a
   with_server(() => {
     teach(`got {}`)
     frames = List<Text>.filled(100, "f".repeat(630))
-    expect field(pin("a"), "pinned") == "a"
-    for n in 1..=61 { expect answer_to("got" + " a".repeat(n), frames).group == n }
+    expect pin("a").field("pinned") == "a"
+    for n in 1..=61 { expect report("got" + " a".repeat(n), frames).group() == n }
 
-    expect field(report_from(frames, "got" + " a".repeat(62)), "error") == "crowded"
-    expect answer_to("got just a word", frames).group == 1
+    expect report("got" + " a".repeat(62), frames).error() == "crowded"
+    expect report("got just a word", frames).group() == 1
   })
 }
 
 test "with a full disk, a known taught group takes new messages, and a new one gets no number" {
   with_server(() => {
     teach(`bad payload {}`)
-    expect answer_to("bad payload [1]").group == 1
+    expect report("bad payload [1]", ["f"]).group() == 1
     set_disk_fault(:full)
-    expect field(report_from(["g"], "bad payload [1]"), "error") == "unavailable"
-    expect answer_to("bad payload 2, 3") == grouped(1, `bad payload {}`, ["2, 3"])
+    expect report("bad payload [1]", ["g"]).error() == "unavailable"
+    expect report("bad payload 2, 3", ["f"]).answer() == grouped(1, `bad payload {}`, ["2, 3"])
 
     set_disk_fault(:ok)
-    expect answer_to("bad payload [1]", ["g"]).group == 2
+    expect report("bad payload [1]", ["g"]).group() == 2
   })
 }
 
@@ -956,7 +920,10 @@ test "clients that report at once agree on one number for a taught group" {
   with_server(() => {
     teach(`got {}`)
     messages = ["got [1]", "bad password", "got two words"]
-    numbers = simulate(only: [], () => tasks.map(messages, message => group_of(message, message)))
+    numbers = simulate(
+      only: [],
+      () => tasks.map(messages, message => report(message, client: message).group()),
+    )
     expect numbers == [1, 2, 1] or numbers == [2, 1, 2]
   })
 }
@@ -968,10 +935,10 @@ test "teaching and forgetting hold from their reply on, whatever was reported at
     (racer, later) = simulate(
       only: [],
       () => tasks.all(
-        () => json.decode<Grouped>(report("got [1]", "racer")),
+        () => report("got [1]", client: "racer").answer(),
         () => {
           if op == "teach" { teach(`got {}`) } else { forget(`got {}`) }
-          answer_to("got [1]", [])
+          report("got [1]").answer()
         },
       ),
     )
@@ -985,14 +952,14 @@ test "teaching and forgetting hold from their reply on, whatever was reported at
 test "whatever fails, a taught group's number stays with it, even while it's forgotten" {
   with_server(() => {
     teach(`got {}`)
-    given = simulate(() => group_of("got [1]", "first"))
+    given = simulate(() => report("got [1]", client: "first").group())
     forget(`got {}`)
-    learned = group_of("got [1]") else panic("the server didn't recover")
+    learned = report("got [1]").group() else panic("the server didn't recover")
 
     power_loss()
     start([])
     teach(`got {}`)
-    number = group_of("got [1]") else panic("the server didn't recover")
+    number = report("got [1]").group() else panic("the server didn't recover")
     expect number != learned
     expect given is none or given == number
   })
@@ -1009,7 +976,7 @@ fn logged(since: scenarios.Checkpoint) -> List<Text> {
 fn send_and_read_log(datagram: [u8]) -> (Text?, List<Text>) {
   since = checkpoint()
   udp_listen_at("sender", 5000)
-  error = field(send(datagram, "sender"), "error")
+  error = send(datagram, "sender").error()
   scenarios.close("sender")
   (error, logged(since))
 }
@@ -1027,12 +994,12 @@ fn expect_no_reply(datagram: [u8], shown: Str) {
 test "a refused request is logged, and one that succeeds isn't" {
   with_server(() => {
     since = checkpoint()
-    expect group_of("disk full") == 1
-    expect field(pin("404"), "pinned") == "404"
+    expect report("disk full").group() == 1
+    expect pin("404").field("pinned") == "404"
     teach(`a {}`)
     expect templates() == [`a {}`]
     forget(`a {}`)
-    expect field(send(`{"op":"report","id":"error","message":"bad_request"}`), "group") == "2"
+    expect send(`{"op":"report","id":"error","message":"bad_request"}`).group() == 2
     expect logged(since) == []
 
     misspelled = `{"op":"report","message":"disk full","frame":["f"]}`
@@ -1044,7 +1011,7 @@ test "a crowded report is logged" {
   set_time_limit(120s)
   with_server(() => {
     since = checkpoint()
-    for n in 1..=1_000 { expect group_of("{n} ORA-00942") == n }
+    for n in 1..=1_000 { expect report("{n} ORA-00942").group() == n }
     expect logged(since) == []
 
     last = `{"op":"report","message":"1001 ORA-00942"}`
@@ -1121,7 +1088,7 @@ test "a token is left out of the log even if its request was encoded wrongly" {
 }
 
 // Sends each datagram at the same time, from a client of its own, and returns the replies.
-fn send_together(datagrams: [Text]) -> List<Text> {
+fn send_together(datagrams: [Text]) -> List<Reply> {
   tasks.map_index(datagrams.size, i => send(datagrams[i], "client-{i}", 100ms))
 }
 
@@ -1129,7 +1096,7 @@ test "a flood of refusals writes 20 lines, and gets every reply" {
   with_server(() => {
     request = `{"op":"report"}`
     reply = send(request)
-    expect field(reply, "error") == "bad_request"
+    expect reply.error() == "bad_request"
     wait(2s)
 
     since = checkpoint()
@@ -1206,20 +1173,20 @@ const first_answers: List<(Int, Text, List<Text>, Text)> = [
 test "messages keep the numbers and templates that the first release gave them" {
   with_server(files: first_release, () => {
     for (number, message, frames, template) in first_answers {
-      answer = json.decode<Grouped>(report_from(frames, message))
+      answer = report(message, frames).answer()
       expect (answer.group, answer.template) == (number, template)
       expect fill(answer.template, answer.values) == message
     }
 
-    expect group_of("never seen before") == 40
+    expect report("never seen before").group() == 40
   })
 }
 
 test "the first release's pins still hold, and its groups still widen" {
   with_server(files: first_release, () => {
-    expect report_from(["charge"], "order 404 got status 500")
+    expect report("order 404 got status 500", ["charge"]).text
       == `{"group":40,"template":"order 404 got status 500","values":[]}`
-    expect report_from(["charge"], "order 20 got status 404")
+    expect report("order 20 got status 404", ["charge"]).text
       == `{"group":9,"template":"order {} got status 404","values":["20"]}`
   })
 }
@@ -1228,11 +1195,11 @@ test "teaching takes the first release's messages only until it's forgotten, and
   with_server(files: first_release, () => {
     messages = ["order 18 got status 502", "order 19 got status 404"]
     teach(`order {}`)
-    expect messages.map(message => answer_to(message, ["charge"]).group) == [40, 41]
-    expect group_of("never seen before") == 42
+    expect messages.map(message => report(message, ["charge"]).group()) == [40, 41]
+    expect report("never seen before").group() == 42
 
     forget(`order {}`)
-    expect messages.map(message => answer_to(message, ["charge"]).group) == [8, 9]
+    expect messages.map(message => report(message, ["charge"]).group()) == [8, 9]
   })
 }
 
@@ -1243,12 +1210,12 @@ const before_terminal_codes = embed "golden/before-terminal-codes/"
 test "a message with a terminal code gets a new number once, and no other message does" {
   with_server(files: before_terminal_codes, () => {
     for _ in 0..2 {
-      expect answer_to("call to db failed \u{1b}[31mtimeout\u{1b}[0m").group == 5
-      expect answer_to("call to db failed \u{1b}[31mdenied\u{1b}[0m").group == 6
-      expect answer_to("a \u{1b}[31m").group == 7
-      expect answer_to("a \u{1b}[31").group == 2
-      expect answer_to("b \u{1b}[1;31").group == 3
-      expect answer_to("disk full").group == 4
+      expect report("call to db failed \u{1b}[31mtimeout\u{1b}[0m", ["f"]).group() == 5
+      expect report("call to db failed \u{1b}[31mdenied\u{1b}[0m", ["f"]).group() == 6
+      expect report("a \u{1b}[31m", ["f"]).group() == 7
+      expect report("a \u{1b}[31", ["f"]).group() == 2
+      expect report("b \u{1b}[1;31", ["f"]).group() == 3
+      expect report("disk full", ["f"]).group() == 4
 
       power_loss()
       start([])
@@ -1262,11 +1229,14 @@ const before_catch_alls = embed "golden/before-catch-alls/"
 test "groups that today's rules wouldn't start keep their messages, and count toward the 20" {
   with_server(files: before_catch_alls, () => {
     for _ in 0..2 {
-      for n in 1..=30 { expect answer_to("'k{n}'").group == n }
-      for n in 1..=22 { expect answer_to(follow_error(n)).group == 30 + min(n, 21) }
-      expect answer_to("user table is now locked").group == 52
-      expect answer_to("user quota has been exceeded").group == 52
-      expect answer_to("'k31'") == Grouped { group: 53, template: `'{}'`, values: ["k31"] }
+      for n in 1..=30 { expect report("'k{n}'", ["f"]).group() == n }
+      for n in 1..=22 {
+        expect report(follow_error(n), ["f"]).group() == 30 + min(n, 21)
+      }
+
+      expect report("user table is now locked", ["f"]).group() == 52
+      expect report("user quota has been exceeded", ["f"]).group() == 52
+      expect report("'k31'", ["f"]).answer() == grouped(53, `'{}'`, ["k31"])
     }
   })
 }
@@ -1277,10 +1247,10 @@ const before_invisible_punctuation = embed "golden/before-invisible-punctuation/
 test "a saved template keeps its number, but matches nothing if it's no longer valid" {
   with_server(files: before_invisible_punctuation, () => {
     for _ in 0..2 {
-      expect group_of("{warning} bad payload x") == 1
-      expect group_of("disk full") == 2
-      expect group_of("call to db failed: timeout\u{200b}") == 5
-      expect group_of("{warning} no route") == 6
+      expect report("{warning} bad payload x").group() == 1
+      expect report("disk full").group() == 2
+      expect report("call to db failed: timeout\u{200b}").group() == 5
+      expect report("{warning} no route").group() == 6
       expect templates() == [warning + ` bad payload {}`, warning + ` {}`]
 
       power_loss()
@@ -1292,7 +1262,7 @@ test "a saved template keeps its number, but matches nothing if it's no longer v
 test "a template that's no longer valid can be forgotten, by an operator, and more than once" {
   with_server(files: before_invisible_punctuation, () => {
     for _ in 0..2 {
-      expect field(send(about("forget", warning + ` {}`, "wrong")), "error") == "forbidden"
+      expect send(about("forget", warning + ` {}`, "wrong")).error() == "forbidden"
       forget(warning + ` {}`)
       expect templates() == [warning + ` bad payload {}`]
     }
@@ -1311,10 +1281,10 @@ const before_new_words = embed "golden/before-new-words/"
 test "saved templates whose words have changed keep their numbers, and are only saved again once" {
   with_server(files: before_new_words, () => {
     for _ in 0..2 {
-      expect group_of("{warning}timeout in the cache") == 1
-      expect group_of("\u{1b}(Bfailed once more") == 2
-      expect group_of("ｻｰﾊﾞｰ停止 the cache") == 3
-      expect group_of("cafe\u{301} a\u{200c}b") == 8
+      expect report("{warning}timeout in the cache").group() == 1
+      expect report("\u{1b}(Bfailed once more").group() == 2
+      expect report("ｻｰﾊﾞｰ停止 the cache").group() == 3
+      expect report("cafe\u{301} a\u{200c}b").group() == 8
 
       power_loss()
       scenarios.main_host().edit_disk(disk => { disk.free_bytes = 0 })
@@ -1332,26 +1302,26 @@ test "whatever fails in the first start after an upgrade, a saved template keeps
 
     number = simulate(() => {
       start([])
-      group_of("\u{1b}(Bfailed once more")
+      report("\u{1b}(Bfailed once more").group()
     })
 
     expect number is none or number == 2
     power_loss()
     start([])
-    expect group_of("\u{1b}(Bfailed once more") == 2
+    expect report("\u{1b}(Bfailed once more").group() == 2
   })
 }
 
 test "a saved pin holds, but matches nothing if it's no longer a word" {
   with_server(files: before_new_words, () => {
-    expect answer_to("got a 404", []) == grouped(5, `got {}404`, ["a "])
+    expect report("got a 404").answer() == grouped(5, `got {}404`, ["a "])
     for value in ["\u{200b}", "用\u{200b}用", "denied\u{200b}"] {
-      expect answer_to("got {value}", []) == grouped(4, `got {}`, [value])
+      expect report("got {value}").answer() == grouped(4, `got {}`, [value])
     }
 
     // The group that such a pin kept apart still takes no other group's messages.
-    expect group_of("call to db failed: slow") == 7
-    expect group_of("call to db failed: denied\u{200b}") == 12
+    expect report("call to db failed: slow").group() == 7
+    expect report("call to db failed: denied\u{200b}").group() == 12
   })
 }
 
@@ -1366,11 +1336,11 @@ test "every saved template can be forgotten, whatever has made it invalid" {
 test "different failures that shared a number each get a new one, and quoted names keep theirs" {
   with_server(files: before_new_words, () => {
     for _ in 0..2 {
-      expect group_of("文件“a.txt”不存在于“docs”") == 12
-      expect group_of("文件“a.txt”已存在于“docs”") == 13
-      expect group_of("ｻｰﾊﾞｰ故障") == 14
-      expect group_of("ｻｰﾊﾞｰ過負荷") == 15
-      expect group_of("文件“报告”丢失") == 9
+      expect report("文件“a.txt”不存在于“docs”").group() == 12
+      expect report("文件“a.txt”已存在于“docs”").group() == 13
+      expect report("ｻｰﾊﾞｰ故障").group() == 14
+      expect report("ｻｰﾊﾞｰ過負荷").group() == 15
+      expect report("文件“报告”丢失").group() == 9
     }
   })
 }
