@@ -8,17 +8,13 @@ import server/scenarios {
 import ./client { fill }
 import ./model { name }
 import ./protocol
-import ./scenes/harness { Reply, grouped, report, send, token, with_server }
+import ./scenes/harness {
+  Reply, forget, grouped, pin, report, send, teach, template_request, templates, token, try_forget,
+  try_pin, try_teach, with_server,
+}
 import ./taught_model
 
 with scenarios
-
-fn pin(word: Str, given_token: Str = token) -> Reply {
-  send(
-    json.object().put("op", "pin").put("token", given_token).put("word", word).finish(),
-    "operator",
-  )
-}
 
 test "a template widens as its words vary, and another failure starts a new one" {
   with_server(() => {
@@ -55,7 +51,7 @@ test "the server agrees with a model of README.md's rules, across power failures
           expect (answer.group, answer.template, answer.values) == expected.answer(sent)
         }
         :pin(word) => {
-          expect pin(word.text).field("pinned") == word.text
+          pin(word.text)
           expected.pin(word)
         }
         :restart => {
@@ -96,7 +92,7 @@ test "codes from the same frames mix after 20 groups, until they're pinned" {
     start([])
     expect report("09:30 ORA-01017", ["f"]).group() == 21
 
-    expect pin("ORA-01017").field("pinned") == "ORA-01017"
+    pin("ORA-01017")
     expect report("09:30 ORA-01017", ["f"]).answer() == grouped(22, `{}:{} ORA-01017`, ["09", "30"])
     expect report("09:31 disk", ["f"]).answer() == grouped(23, "09:31 disk")
   })
@@ -205,8 +201,8 @@ test "the limits on a message and a pinned word count bytes" {
   with_server(() => {
     expect report("é".repeat(4_096) + "x").error() == "bad_request"
     expect report("é".repeat(4_096)).group() == 1
-    expect pin("é".repeat(512) + "x").error() == "bad_request"
-    expect pin("é".repeat(512)).field("pinned") == "é".repeat(512)
+    expect try_pin("é".repeat(512) + "x").error() == "bad_request"
+    pin("é".repeat(512))
   })
 }
 
@@ -235,7 +231,7 @@ test "a pin takes its word out of a group that had mixed it in, and survives a p
   with_server(() => {
     expect report("the payment was declined").group() == 1
     expect report("the payment was duplicated").group() == 1
-    for _ in 0..2 { expect pin("duplicated").text == `{"pinned":"duplicated"}` }
+    for _ in 0..2 { pin("duplicated") }
 
     power_loss()
     start([])
@@ -246,7 +242,7 @@ test "a pin takes its word out of a group that had mixed it in, and survives a p
 
 test "a pin holds for a word in color" {
   with_server(() => {
-    for word in ["timeout", "denied"] { expect pin(word).field("pinned") == word }
+    for word in ["timeout", "denied"] { pin(word) }
 
     answers = ["timeout", "denied", "slow", "busy"].map(word => {
       report("call to db failed \u{1b}[31m{word}\u{1b}[0m", ["f"]).answer()
@@ -285,7 +281,7 @@ test "a pin holds for a word that has something invisible beside it" {
   )
 
   with_server(() => {
-    for word in ["timeout", "denied"] { expect pin(word).field("pinned") == word }
+    for word in ["timeout", "denied"] { pin(word) }
 
     answers =
       ["timeout", "denied", "slow", "busy"].map(word => report(form.replace("W", word)).answer())
@@ -307,9 +303,9 @@ test "something invisible is no word for two failures to have in common" {
       expect report(message).group() == at + 1
     }
 
-    expect send(about("teach", warning + ` {}`)).error() == "bad_request"
-    for word in ["a\u{200c}b", "cafe\u{301}"] { expect pin(word).field("pinned") == word }
-    expect pin("timeout\u{200b}").error() == "bad_request"
+    expect try_teach(warning + ` {}`).error() == "bad_request"
+    for word in ["a\u{200c}b", "cafe\u{301}"] { pin(word) }
+    expect try_pin("timeout\u{200b}").error() == "bad_request"
   })
 }
 
@@ -331,7 +327,7 @@ test "Chinese between two quoted names isn't a value" {
 
 test "a run of half-width katakana is one word" {
   with_server(() => {
-    for word in ["ｴﾗｰ", "テ\u{3099}ータ"] { expect pin(word).field("pinned") == word }
+    for word in ["ｴﾗｰ", "テ\u{3099}ータ"] { pin(word) }
 
     expect report("ｻｰﾊﾞｰ停止").group() == 1
     expect report("ｻｰﾊﾞｰ過負荷").group() == 2
@@ -342,7 +338,9 @@ test "a run of half-width katakana is one word" {
 
 test "only an operator can pin" {
   with_server(() => {
-    for guess in ["", token[1..], "{token}0"] { expect pin("404", guess).error() == "forbidden" }
+    for guess in ["", token[1..], "{token}0"] {
+      expect try_pin("404", guess).error() == "forbidden"
+    }
 
     expect report("status 404").group() == 1 and report("status 500").group() == 1
   })
@@ -351,7 +349,7 @@ test "only an operator can pin" {
 // Returns the replies that someone gets who doesn't have the token.
 fn outsider_replies() -> List<Reply> {
   guesses = ["", "0", "0123456789abcdeF", "1123456789abcdef", "0123456789ABCDEF", "{token} "]
-  guesses.map(guess => pin("404", guess)) + [
+  guesses.map(guess => try_pin("404", guess)) + [
     report("status 404"),
     report("status 500"),
     send(`{"op":"pin","word":"404"}`),
@@ -375,15 +373,15 @@ test "an outsider gets the same replies whatever the token is" {
 test "the token is never logged or saved, even if its request fails" {
   with_server(() => {
     since = checkpoint()
-    expect pin("declined").field("pinned") == "declined"
-    expect pin("two words").error() == "bad_request"
-    expect pin("denied", "{token}-mistyped").error() == "forbidden"
+    pin("declined")
+    expect try_pin("two words").error() == "bad_request"
+    expect try_pin("denied", "{token}-mistyped").error() == "forbidden"
     teach(`a {}`)
-    expect send(about("teach", "no blank")).error() == "bad_request"
+    expect try_teach("no blank").error() == "bad_request"
     expect templates() == [`a {}`]
     set_disk_fault(:full)
-    expect pin("denied").error() == "unavailable"
-    expect send(about("forget", `a {}`)).error() == "unavailable"
+    expect try_pin("denied").error() == "unavailable"
+    expect try_forget(`a {}`).error() == "unavailable"
 
     expect since.was_logged("can't save a change") and count_writes_containing("declined") > 0
     expect since.places_reached(token) == [] and count_writes_containing(token) == 0
@@ -394,10 +392,10 @@ test "the token is never logged or saved, even if its request fails" {
 test "only a single word can be pinned" {
   with_server(() => {
     for text in ["", " ", "not found", "timeout:", "x".repeat(1_025)] {
-      expect pin(text).error() == "bad_request"
+      expect try_pin(text).error() == "bad_request"
     }
 
-    expect pin("x".repeat(1_024)).field("pinned") == "x".repeat(1_024)
+    pin("x".repeat(1_024))
   })
 }
 
@@ -409,7 +407,7 @@ test "a pin holds from its reply on, whatever was reported at the same time" {
       () => tasks.all(
         () => report("status 404", client: "racer").group(),
         () => {
-          expect pin("404").field("pinned") == "404"
+          pin("404")
           report("status 404").group()
         },
       ),
@@ -446,7 +444,7 @@ test "with a full disk, an operator can still pin a word" {
     // Unlike `set_disk_fault(:full)`, this lets the store use the room that it had set aside.
     scenarios.main_host().edit_disk(disk => { disk.free_bytes = 0 })
     expect report("connection refused").error() == "unavailable"
-    expect pin("404").text == `{"pinned":"404"}`
+    pin("404")
 
     // The pin holds, though there's no room for the group that its word now needs.
     expect report("status 404").error() == "unavailable"
@@ -461,10 +459,10 @@ test "with a full disk, an operator can still pin a word" {
 
 test "if the disk takes no writes at all, a new pin is refused and an old one is confirmed" {
   with_server(() => {
-    expect pin("404").text == `{"pinned":"404"}`
+    pin("404")
     set_disk_fault(:full)
-    expect pin("500").error() == "unavailable"
-    expect pin("404").text == `{"pinned":"404"}`
+    expect try_pin("500").error() == "unavailable"
+    pin("404")
   })
 }
 
@@ -481,7 +479,7 @@ fn each_save() -> (Text, Text) {
     (`{"op":"report","message":"disk is full"}`, `"template":"disk is full","values":[]}`),
     (`{"op":"report","message":"status 502"}`, `"template":"status {}","values":["502"]}`),
     (`{"op":"pin","word":"404","token":"` + token + `"}`, `{"pinned":"404"}`),
-    (about("teach", `a {}`), `{"taught":"a {}"}`),
+    (template_request("teach", `a {}`), `{"taught":"a {}"}`),
   )
 }
 
@@ -564,7 +562,7 @@ test "whatever fails, a number that was given out stays with its failure" {
 test "whatever fails, a confirmed pin is kept" {
   with_server(() => {
     expect report("status 500").group() == 1
-    reply = simulate(() => pin("404"))
+    reply = simulate(() => try_pin("404"))
     number = report("status 404").group()
     expect number == 2 or (number == 1 and reply.field("pinned") is none)
   })
@@ -606,26 +604,6 @@ test "a shutdown refuses a request that the disk holds up, and ends after 10 sec
 
 // ## Teaching, forgetting and listing
 
-fn about(op: Str, template: Str, given_token: Str = token) -> Text {
-  json.object().put("op", op).put("token", given_token).put("template", template).finish()
-}
-
-fn teach(template: Str) {
-  expect send(about("teach", template), "operator").text
-    == json.object().put("taught", template).finish()
-}
-
-fn forget(template: Str) {
-  expect send(about("forget", template), "operator").text
-    == json.object().put("forgotten", template).finish()
-}
-
-fn templates(after: Text? = none) -> List<Text> {
-  var request = json.object().put("op", "templates").put("token", token)
-  if after is some(text) { request = request.put("after", text) }
-  json.decode<protocol.Templates>(send(request.finish(), "operator").text).templates
-}
-
 test "a template that can't be taught is refused, with the reason" {
   with_server(() => {
     for (template, reason) in [
@@ -641,7 +619,7 @@ test "a template that can't be taught is refused, with the reason" {
       (`{} ` + "a".repeat(1_022), "1024 bytes"),
     ] {
       for op in ["teach", "forget"] {
-        refusal = json.decode<protocol.Refusal>(send(about(op, template)).text)
+        refusal = json.decode<protocol.Refusal>(send(template_request(op, template)).text)
         expect refusal.error == :bad_request and refusal.detail.contains(reason)
       }
     }
@@ -658,7 +636,11 @@ test "only an operator can teach, forget or list" {
       for template in taught { teach(template) }
       for guess in ["", token[1..], "{token}0"] {
         listing = json.object().put("op", "templates").put("token", guess).finish()
-        for request in [about("teach", `a {}`, guess), about("forget", `a {}`, guess), listing] {
+        for request in [
+          template_request("teach", `a {}`, guess),
+          template_request("forget", `a {}`, guess),
+          listing,
+        ] {
           expect send(request).text == `{"error":"forbidden","detail":"wrong token"}`
         }
       }
@@ -674,7 +656,7 @@ fn numbered(n: Int) -> Text { "t{n.zero_pad(3)} " + `{}` }
 test "500 templates may be taught, and they're listed ten at a time" {
   with_server(() => {
     for n in 0..500 { teach(numbered(n)) }
-    expect send(about("teach", numbered(500))).error() == "crowded"
+    expect try_teach(numbered(500)).error() == "crowded"
     teach(numbered(7))
 
     expect templates() == List.filled_by(10, n => numbered(n))
@@ -690,7 +672,7 @@ test "500 templates may be taught, and they're listed ten at a time" {
 
     // The refusal needs no save, so nothing runs into this fault.
     set_disk_fault(:full, optional: true)
-    expect send(about("teach", numbered(0))).error() == "crowded"
+    expect try_teach(numbered(0)).error() == "crowded"
   })
 }
 
@@ -698,7 +680,8 @@ test "operators who teach at once can't pass the limit" {
   with_server(() => {
     for n in 0..499 { teach(numbered(n)) }
     set_disk_fault(:slow(1s))
-    replies = tasks.map_index(3, i => send(about("teach", numbered(499 + i)), "operator-{i}"))
+    replies =
+      tasks.map_index(3, i => send(template_request("teach", numbered(499 + i)), "operator-{i}"))
     expect replies.count(reply => reply.error() == "crowded") == 2
     expect templates(numbered(498)) == replies.filter_map(reply => reply.field("taught"))
   })
@@ -738,8 +721,8 @@ test "if the disk takes no writes at all, only a repeated teaching or forgetting
   with_server(() => {
     teach(`a {}`)
     set_disk_fault(:full)
-    expect send(about("teach", `b {}`)).error() == "unavailable"
-    expect send(about("forget", `a {}`)).error() == "unavailable"
+    expect try_teach(`b {}`).error() == "unavailable"
+    expect try_forget(`a {}`).error() == "unavailable"
     teach(`a {}`)
     forget(`b {}`)
     expect templates() == [`a {}`]
@@ -752,8 +735,8 @@ test "whatever fails, the last teaching or forgetting is kept if it was confirme
     (first, last) = each(("teach", "forget"), ("forget", "teach"))
     if first == "forget" { teach(`a {}`) }
     reply = simulate(() => {
-      _ = send(about(first, `a {}`), "first", 60s)
-      send(about(last, `a {}`), "last", 60s)
+      _ = send(template_request(first, `a {}`), "first", 60s)
+      send(template_request(last, `a {}`), "last", 60s)
     })
 
     power_loss()
@@ -803,7 +786,7 @@ test "a taught blank is cut around its pinned words, and each arrangement has it
   with_server(() => {
     teach(`call {} failed: {}`)
     expect report("call db failed: read timeout (5 s)", ["f"]).group() == 1
-    for word in ["timeout", "failed"] { expect pin(word).field("pinned") == word }
+    for word in ["timeout", "failed"] { pin(word) }
 
     expect report("call db failed: read timeout (5 s)", ["f"]).answer()
       == grouped(2, `call {} failed: {}timeout{}`, ["db", "read ", " (5 s)"])
@@ -879,7 +862,7 @@ test "teaching agrees with a model of README.md's rules, across power failures" 
           expected.forget(template)
         }
         :pin(word) => {
-          expect pin(word).field("pinned") == word
+          pin(word)
           expected.pin(word)
         }
         :restart => {
@@ -895,7 +878,7 @@ test "a taught template that's full is crowded, and its known groups are still a
   with_server(() => {
     teach(`got {}`)
     frames = List<Text>.filled(100, "f".repeat(630))
-    expect pin("a").field("pinned") == "a"
+    pin("a")
     for n in 1..=61 { expect report("got" + " a".repeat(n), frames).group() == n }
 
     expect report("got" + " a".repeat(62), frames).error() == "crowded"
@@ -995,7 +978,7 @@ test "a refused request is logged, and one that succeeds isn't" {
   with_server(() => {
     since = checkpoint()
     expect report("disk full").group() == 1
-    expect pin("404").field("pinned") == "404"
+    pin("404")
     teach(`a {}`)
     expect templates() == [`a {}`]
     forget(`a {}`)
@@ -1057,8 +1040,16 @@ test "a long request's line has its first 200 bytes, and ends between characters
 
 test "an operator's refused request is logged up to its token, right or wrong" {
   with_server(() => {
-    expect_refusal(about("teach", "no blank"), "bad_request", `{"op":"teach","token":...`)
-    expect_refusal(about("forget", `a {}`, token[1..]), "forbidden", `{"op":"forget","token":...`)
+    expect_refusal(
+      template_request("teach", "no blank"),
+      "bad_request",
+      `{"op":"teach","token":...`,
+    )
+    expect_refusal(
+      template_request("forget", `a {}`, token[1..]),
+      "forbidden",
+      `{"op":"forget","token":...`,
+    )
 
     misspelled = `{"op":"templates","tokn":"`
     expect_refusal(misspelled + token + `"}`, "bad_request", misspelled + "...")
@@ -1111,7 +1102,12 @@ test "a flood of refusals writes 20 lines, and gets every reply" {
 test "all errors share the 20 lines of any one second, and a success or a dropped line takes none" {
   with_server(() => {
     wait(each(0ms, 400ms, 800ms))
-    mixed = ["hello", `{"op":7}`, about("teach", `a {}`, "wrong"), `{"op":"report","message":"x"}`]
+    mixed = [
+      "hello",
+      `{"op":7}`,
+      template_request("teach", `a {}`, "wrong"),
+      `{"op":"report","message":"x"}`,
+    ]
     since = checkpoint()
     began = Clock.monotonic()
     for (at, total) in [(0ms, 15), (500ms, 20), (900ms, 20), (1_200ms, 35), (1_700ms, 40)] {
@@ -1262,7 +1258,7 @@ test "a saved template keeps its number, but matches nothing if it's no longer v
 test "a template that's no longer valid can be forgotten, by an operator, and more than once" {
   with_server(files: before_invisible_punctuation, () => {
     for _ in 0..2 {
-      expect send(about("forget", warning + ` {}`, "wrong")).error() == "forbidden"
+      expect try_forget(warning + ` {}`, "wrong").error() == "forbidden"
       forget(warning + ` {}`)
       expect templates() == [warning + ` bad payload {}`]
     }

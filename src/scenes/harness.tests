@@ -2,6 +2,7 @@
 import json
 import server/scenarios { udp_connect_to, write_bytes }
 import ../main
+import ../protocol
 import ../state { Grouped }
 
 pub const token = "0123456789abcdef"
@@ -43,4 +44,46 @@ pub fn Reply.answer(self) -> Grouped { json.decode<Grouped>(@text) }
 
 pub fn grouped(group: Int, template: Str, values: List<Text> = []) -> Grouped {
   Grouped { group, template, values }
+}
+
+// ## Operators
+//
+// `pin`, `teach` and `forget` expect to be confirmed. Their `try_` forms return any reply.
+
+pub fn pin(word: Str) { expect_confirmed(try_pin(word), "pinned", word) }
+pub fn teach(template: Str) { expect_confirmed(try_teach(template), "taught", template) }
+
+pub fn forget(template: Str) {
+  expect_confirmed(try_forget(template), "forgotten", template)
+}
+
+fn expect_confirmed(reply: Reply, key: Str, text: Str) {
+  expect reply.text == json.object().put(key, text).finish()
+}
+
+pub fn try_pin(word: Str, given_token: Str = token) -> Reply {
+  send(request_for("pin", given_token).put("word", word).finish(), "operator")
+}
+
+pub fn try_teach(template: Str, given_token: Str = token) -> Reply {
+  send(template_request("teach", template, given_token), "operator")
+}
+
+pub fn try_forget(template: Str, given_token: Str = token) -> Reply {
+  send(template_request("forget", template, given_token), "operator")
+}
+
+// `op` is "teach" or "forget".
+pub fn template_request(op: Str, template: Str, given_token: Str = token) -> Text {
+  request_for(op, given_token).put("template", template).finish()
+}
+
+pub fn templates(after: Text? = none) -> List<Text> {
+  var request = request_for("templates", token)
+  if after is some(text) { request = request.put("after", text) }
+  json.decode<protocol.Templates>(send(request.finish(), "operator").text).templates
+}
+
+fn request_for(op: Str, given_token: Str) -> json.Writer {
+  json.object().put("op", op).put("token", given_token)
 }
