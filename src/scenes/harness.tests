@@ -2,6 +2,7 @@
 import json
 import server/scenarios { udp_connect_to, write_bytes }
 import ../main
+import ../model { name }
 import ../protocol
 import ../state { Grouped }
 
@@ -87,3 +88,10 @@ pub fn templates(after: Text? = none) -> List<Text> {
 fn request_for(op: Str, given_token: Str) -> json.Writer {
   json.object().put("op", op).put("token", given_token)
 }
+
+// ## Messages that several scenes use
+
+pub const warning = "\u{26a0}\u{fe0f}"  // ⚠️, whose second character can't be seen.
+
+// Each has two new names, which are too many for an earlier one's group to take it.
+pub fn follow_error(n: Int) -> Text { "user {name(2 * n)} can't follow {name(2 * n + 1)}" }
