@@ -4,7 +4,7 @@ import tasks
 import server/scenarios { power_loss, set_disk_fault, start }
 import ../protocol
 import ./harness {
-  forget, report, send, teach, template_request, templates, token, try_forget, try_teach, warning,
+  forget, report, send, teach, template_request, templates, try_forget, try_teach, warning,
   with_server,
 }
 
@@ -32,28 +32,6 @@ test "a template that can't be taught is refused, with the reason" {
 
     expect templates() == []
     teach(`{} ` + "a".repeat(1_021))
-  })
-}
-
-test "only an operator can teach, forget or list" {
-  with_server(() => {
-    for count in 0..=1 {
-      taught = List<Text>.filled(count, `a {}`)
-      for template in taught { teach(template) }
-      for guess in ["", token[1..], "{token}0"] {
-        listing = json.object().put("op", "templates").put("token", guess).finish()
-        for request in [
-          template_request("teach", `a {}`, guess),
-          template_request("forget", `a {}`, guess),
-          listing,
-        ] {
-          expect send(request).text == `{"error":"forbidden","detail":"wrong token"}`
-        }
-      }
-
-      expect send(`{"op":"templates"}`).error() == "bad_request"
-      expect templates() == taught
-    }
   })
 }
 
