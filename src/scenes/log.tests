@@ -84,6 +84,12 @@ test "a datagram that isn't a request is logged, in one line whatever it holds" 
   })
 }
 
+test "the private characters that the log can't write are question marks" {
+  with_server(() => {
+    expect_no_reply("a\u{10fe7f}b\u{10fe80}c\u{10feff}d\u{10ff00}", "a\u{10fe7f}b?c?d\u{10ff00}")
+  })
+}
+
 test "a long request's line has its first 200 bytes, and ends between characters" {
   with_server(() => {
     opening = `{"op":"report","message":"`

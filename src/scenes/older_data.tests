@@ -216,3 +216,22 @@ test "different failures that shared a number each get a new one, and quoted nam
     }
   })
 }
+
+// This build pinned `404`, was taught `call {} failed: {}`, and gave these reports groups 1 to 5.
+const before_tidying = embed "../golden/before-tidying/"
+
+test "a taught template's groups, and those that differ in a terminal code, keep their hashes" {
+  reports: List<(Text, List<Text>)> = [
+    ("call db failed: no route", ["a", "b"]),
+    ("call db failed: status 404", ["a", "b"]),
+    ("call db failed: no route", ["b", "a"]),
+    ("\u{1b}[1wdisk full", []),
+    ("\u{1b}[31mdisk full", []),
+  ]
+
+  with_server(files: before_tidying, () => {
+    numbers = reports.reversed().map(((message, frames)) => report(message, frames).group())
+    expect numbers == [5, 4, 3, 2, 1]
+    expect report("never seen before").group() == 6
+  })
+}

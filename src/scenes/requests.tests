@@ -1,6 +1,6 @@
-// Which datagrams are requests, and the limits on their fields.
+// Which datagrams are requests, the limits on their fields, and how replies are worded.
 import server/scenarios
-import ./harness { pin, report, send, token, try_pin, with_server }
+import ./harness { pin, report, send, token, teach, try_pin, try_teach, with_server }
 
 with scenarios
 
@@ -96,5 +96,58 @@ test "a datagram that isn't a request gets no reply, and nor does a reply" {
     expect send([0, 1, 255]).text == ""
     expect send(report("disk full").text).text == ""
     expect send(send(`{"op":"forget"}`).text).text == ""
+  })
+}
+
+test "an id or an `after` may be null, but frames may not" {
+  with_server(() => {
+    expect send(`{"op":"report","message":"disk full","frames":null}`).error() == "bad_request"
+    expect send(`{"op":"report","message":"disk full","id":null}`).text
+      == `{"group":1,"template":"disk full","values":[]}`
+
+    teach(`got {}`)
+    expect send(`{"op":"templates","token":"` + token + `","after":null}`).text
+      == `{"templates":["got {}"]}`
+  })
+}
+
+// ## The exact words of replies
+
+test "each of an operator's requests has its own reply" {
+  with_server(() => {
+    for (request, reply) in [
+      (`{"op":"pin","id":"a","token":"T","word":"404"}`, `{"id":"a","pinned":"404"}`),
+      (`{"op":"teach","id":"b","token":"T","template":"got {}"}`, `{"id":"b","taught":"got {}"}`),
+      (`{"op":"templates","id":"c","token":"T"}`, `{"id":"c","templates":["got {}"]}`),
+      (
+        `{"op":"forget","id":"d","token":"T","template":"got {}"}`,
+        `{"id":"d","forgotten":"got {}"}`,
+      ),
+      (
+        `{"op":"templates","id":"e","token":"wrong"}`,
+        `{"id":"e","error":"forbidden","detail":"wrong token"}`,
+      ),
+    ] {
+      expect send(request.replace("T", token)).text == reply
+    }
+  })
+}
+
+fn crowded(detail: Str) -> Text { `{"error":"crowded","detail":"` + detail + `"}` }
+
+test "each kind of `crowded` has its own detail" {
+  set_time_limit(120s)
+  with_server(() => {
+    for n in 1..=1_000 { expect report("{n} ORA-00942").group() == n }
+    expect report("1001 ORA-00942").text
+      == crowded("too many groups have these frames and this punctuation")
+
+    teach(`got {}`)
+    for n in 1..=2_001 { pin("{n}") }
+    for n in 1..=2_000 { expect report("got {n}").group() == 1_000 + n }
+    expect report("got 2001").text == crowded("too many groups have these frames and this template")
+
+    for n in 1..=499 { teach("t{n} " + `{}`) }
+    expect try_teach(`t500 {}`).text == crowded("too many templates are taught")
   })
 }

@@ -2,8 +2,8 @@
 import json
 import server/scenarios { checkpoint, count_writes_containing, set_disk_fault, start }
 import ./harness {
-  Reply, pin, report, send, teach, template_request, templates, token, try_forget, try_pin,
-  try_teach, with_server,
+  Reply, forget, pin, report, send, teach, template_request, templates, token, try_forget, try_pin,
+  try_teach, warning, with_server,
 }
 
 with scenarios
@@ -37,6 +37,19 @@ test "only an operator can teach, forget or list" {
       expect send(`{"op":"templates"}`).error() == "bad_request"
       expect templates() == taught
     }
+  })
+}
+
+test "a word or a template is checked before the token is" {
+  with_server(() => {
+    expect try_pin("two words", "wrong").error() == "bad_request"
+    expect try_teach("disk full", "wrong").error() == "bad_request"
+    expect try_teach(warning + ` {}`, "wrong").error() == "bad_request"
+    for given in ["wrong", token] { expect try_forget(`❌ {}`, given).error() == "bad_request" }
+
+    // An older build could be taught this one.
+    expect try_forget(warning + ` {}`, "wrong").error() == "forbidden"
+    forget(warning + ` {}`)
   })
 }
 

@@ -1,0 +1,2 @@
+
+3938005249 2634 11 2 1847

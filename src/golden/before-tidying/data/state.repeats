@@ -1,0 +1,1 @@
+Ê]cf€~3mÚ»ðOžºƒƒSATx¹ÇÇÙûþžÍSƒ+
