@@ -5,7 +5,6 @@ import cli
 import net
 import serving
 import system
-import server/rules
 import server/saved_state
 import ./datagrams
 import ./operator
@@ -25,16 +24,6 @@ data Options is cli.Cli {
   data: cli.File?,      // the folder that holds what has been learned (data by default)
 }
 
-// Templates are saved with their words, so they'd stop matching when an upgrade changes what a word
-// is. If this can't be saved the server doesn't start, since their messages would get new numbers.
-fn update_templates() {
-  if database.state().taught.outdated().is_empty() { return }
-  database.change(rules.no_caller(), (state, tx) => {
-    tx.allow_when_full()
-    state.refile_outdated_templates()
-  })
-}
-
 fn main() {
   system.private_file_modes()  // Templates hold words from other people's logs.
   options = cli.read<Options>("error-groups")
@@ -42,7 +31,7 @@ fn main() {
   folder: Path = options.data?.path() else "data"
   with saved_state.Store = database.open_in(folder) {
     database.upkeep().run(() => {
-      update_templates()
+      state.refile_outdated_templates()
       _serving = serving.begin()
       socket = net.listen_udp(options.listen.host, options.listen.port)
       Console.line("listening on {options.listen}")

@@ -7,25 +7,24 @@ import ./words { Piece }
 
 const max_pattern_size = 1_024
 
-pub type WithBlanks = Text
+pub type Pattern = ValidTo<ThisBuild>
+
+// Whether a template is valid depends on what's taken for a word, and that differs between builds.
+pub type ValidTo<R: Reader> = Text
   where it.size <= max_pattern_size, "must have at most 1024 bytes",
     notation.fixed_parts(it) is not none,
     `has a brace that isn't doubled or part of {}`,
     notation.fixed_parts(it)?.size != 1,
-    `needs a blank, which is written {}`
+    `needs a blank, which is written {}`,
+    R.fixed_words(it) is not none, "has a blank in which 0 wouldn't be a whole word",
+    R.fixed_words(it)?.size != 0, "needs a word outside its blanks"
 
-pub type Pattern = WithBlanks
-  where fixed_words(it) is not none, "has a blank in which 0 wouldn't be a whole word",
-    fixed_words(it)?.size != 0, "needs a word outside its blanks"
+pub trait Reader { fixed_words(template: Str) -> List<Text>? uses nothing }
 
-// A pattern, or what an earlier build took for one, and so may have been taught.
-pub type Forgettable = WithBlanks
-  where fixed_words(it) is not none or was_pattern(it),
-    "has a blank in which 0 wouldn't be a whole word",
-    fixed_words(it)?.size != 0 or was_pattern(it), "needs a word outside its blanks"
+pub data ThisBuild {}
 
-fn was_pattern(template: Str) -> Bool {
-  fixed_words(words.as_formerly_read(template)) is some(found) and not found.is_empty()
+pub ThisBuild is Reader {
+  fn fixed_words(template: Str) -> List<Text>? { fixed_words(template) }
 }
 
 // Returns the words outside a template's blanks, or none unless a 0 in each blank is a whole word.

@@ -1,8 +1,9 @@
 // What requests and replies look like. Each is one JSON object in one datagram.
 import format
 import json { Json }
-import ./pattern { Forgettable, Pattern }
+import ./pattern { Pattern }
 import ./pins
+import ./state { Forgettable }
 
 pub const max_datagram_size = 65_507  // The most that UDP carries over IPv4.
 

@@ -5,10 +5,10 @@ import server/rules
 import server/saved_state
 import ./memory
 import ./operator { Operator, Token }
-import ./pattern { Forgettable, Pattern }
+import ./pattern { Pattern }
 import ./pins
 import ./protocol { Confirmed, Forgotten, Pinned, Problem, Refusal, Report, Templates }
-import ./state { database, Crowded, Grouped, Sighting, State, TemplateCrowded }
+import ./state { database, Crowded, Forgettable, Grouped, Sighting, State, TemplateCrowded }
 import ./taught
 
 // `problem` is the reply's error, if it's a refusal.

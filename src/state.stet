@@ -1,5 +1,5 @@
 // What the server has learned, and the rules that every change to it has to follow.
-part state_laws, taught_groups
+part older_data, state_laws, taught_groups
 
 import json { Json }
 import sha256
@@ -287,12 +287,6 @@ pub fn State.forget(edit self, template: Text) {
   claim @taught.differs_only_at(old @taught, template)
 
   @taught.remove(template)
-}
-
-pub fn State.refile_outdated_templates(edit self) {
-  claim identical(self, State { ..old self, taught: @taught })
-
-  @taught.refile_outdated()
 }
 
 pub data Crowded {}

@@ -65,14 +65,12 @@ pub fn Taught.outdated(self) -> List<Text> {
   })
 }
 
-pub fn Taught.refile_outdated(edit self) {
-  // Nothing is taught or forgotten.
-  claim every template: Text { @has(template) == (old self).has(template) }
+// Files the template under the words that this build finds in it.
+pub fn Taught.refile(edit self, template: Text) {
+  claim every other: Text { @has(other) == (old self).has(other) }
 
-  for template in @outdated() {
-    refiled = @new_lesson(template)
-    _ = @lessons.update(template, lesson => { lesson = refiled })
-  }
+  refiled = @new_lesson(template)
+  _ = @lessons.update(template, lesson => { lesson = refiled })
 }
 
 pub fn Taught.remove(edit self, template: Text) { @lessons.remove(template) }

@@ -53,18 +53,6 @@ pub fn join(pieces: [Piece]) -> Text {
 
 pub fn is_word(text: Str) -> Bool { split(text)[..] is [only] and only.kind is not :gap }
 
-// Earlier builds took every mark and format character for a letter, and didn't know the two short
-// terminal codes. This returns a text that has words wherever they would have found one.
-pub fn as_formerly_read(text: Str) -> Text {
-  var former = ""
-  for c in text.replace("\u{1b}(B", " (B").replace("\u{1b}\\", " \\").chars {
-    letter: Char = if unicode.script(c) is :han { '用' } else { 'é' }
-    former.push_char(if is_mark_or_format(c) { letter } else { c })
-  }
-
-  former
-}
-
 // A terminal code, such as the ESC[31m that turns text red, is punctuation even though it has
 // letters and digits. So this puts a space in place of each of its bytes.
 fn with_terminal_codes_masked(message: Str) -> Text {
@@ -174,7 +162,7 @@ fn class_of(c: Char) -> Class {
   if unicode.script(c) is :han | :hiragana | :katakana { :unspaced } else { :spaced }
 }
 
-fn is_mark_or_format(c: Char) -> Bool {
+pub fn is_mark_or_format(c: Char) -> Bool {
   unicode.category(c) is :nonspacing_mark | :spacing_mark | :enclosing_mark | :format
 }
 
