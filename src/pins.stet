@@ -17,9 +17,15 @@ pub fn Pins.new() -> Pins { Pins {} }
 
 pub fn Pins.has(self, word: Text) -> Bool { @pinned.has(word) }
 
-// What an earlier build pinned as a word may be punctuation now, and then it matches nothing.
-pub fn Pins.has_piece(self, piece: Piece) -> Bool { piece.kind is not :gap and @has(piece.text) }
+// Use this for a piece that may be a gap, as in a taught blank. What an older build pinned as a
+// word may be a gap now, and then it matches nothing.
+pub fn Pins.has_piece(self, piece: Piece) -> Bool {
+  claim result == @lists(piece)
 
+  piece.kind is not :gap and @has(piece.text)
+}
+
+// The spec of `has_piece`, in which the laws are stated.
 pub spec fn Pins.lists(self, piece: Piece) -> Bool {
   piece.kind is not :gap and @pinned.row(piece.text) is not none
 }

@@ -92,6 +92,8 @@ pub fn Template.accepts(self, pieces: [Piece], pins: Pins) -> Bool {
     and every at in 0..pieces.size { not @slots[at].would_blank_a_pin(pieces[at], pins) }
 }
 
+// This needn't use `has_piece`. A gap either equals its slot or clashes with it, so a pin on one
+// changes nothing.
 fn Slot.would_blank_a_pin(self, piece: Piece, pins: Pins) -> Bool {
   match self {
     :fixed(own) => own != piece and (pins.has(own.text) or pins.has(piece.text))
