@@ -3,12 +3,14 @@ import error
 import serving
 import server/rules
 import server/saved_state
+import ./grouped { Grouped }
 import ./memory
 import ./operator { Operator, Token }
 import ./pattern { Pattern }
 import ./pins
 import ./protocol { Confirmed, Forgotten, Pinned, Problem, Refusal, Report, Templates }
-import ./state { database, Crowded, Forgettable, Grouped, Sighting, State, TemplateCrowded }
+import ./sighting { Sighting }
+import ./state { database, Crowded, Forgettable, State, TemplateCrowded }
 import ./taught
 
 // `problem` is the reply's error, if it's a refusal.

@@ -1,22 +1,16 @@
 // What the server has learned, and the rules that every change to it has to follow.
 part older_data, state_laws, taught_groups
 
-import json { Json }
-import sha256
 import server/saved_state
 import server/store
-import ./notation
+import ./crowding { overhead_per_text, size_of_frames }
+import ./grouped { Grouped }
 import ./pattern { Match, Pattern, PinnedWord, other_pins_change_nothing }
 import ./pins { Pins }
+import ./sighting { Shape, Sighting, taught_shape }
 import ./taught { Taught }
 import ./template { Difference, Slot, Template, refusal_is_final, widening_keeps_messages }
 import ./words { Piece }
-
-// A report is compared with every group of its shape, so these bound the time that one can take.
-// They also keep a single runaway fault from filling the server.
-const max_groups_per_shape = 2_000
-const max_bytes_per_shape = 4_000_000
-const overhead_per_text = 16
 
 // When this many groups differ from a message in the same places, those places hold names. It takes
 // more without frames, since messages that look alike may then come from anywhere, as "failed to
@@ -28,38 +22,6 @@ const lookalikes_without_frames = 200
 // many such groups lead to a catch-all. Without, they're stopped while the shape still has room.
 const groups_before_catch_all = 20
 const max_groups_without_plain_word = 1_000
-
-// One error, as an application reported it.
-pub data Sighting { shape: Shape, frames: List<Text>, pieces: List<Piece> }
-
-// A hash of a sighting's frames and gaps, which all the messages of a group have in common. It's
-// saved with each group, so changing how it's computed would give every failure a new number.
-pub type Shape = [u8; 32]
-
-pub fn Sighting.new(message: Str, frames: List<Text>) -> Sighting {
-  claim words.joined(result.pieces) == message.bytes and result.frames == frames
-
-  pieces = words.split(message)
-  Sighting { shape: shape_of(frames, pieces), frames, pieces }
-}
-
-fn Sighting.has_plain_word(self) -> Bool { @pieces.any(piece => piece.kind is :plain) }
-
-fn shape_of(frames: [Text], pieces: [Piece]) -> Shape {
-  var hash = sha256.Sha256.new()
-  for frame in frames {
-    hash.add(frame)
-    hash.add([0xff])  // No text has this byte.
-  }
-
-  // A "w" stands for a word, so one that ends a terminal code is swapped for a byte that no text
-  // has.
-  for piece in pieces {
-    if piece.kind is :gap { hash.add(piece.text.bytes.replace("w", [0xfe])) } else { hash.add("w") }
-  }
-
-  hash.digest()
-}
 
 type Group { shape: Shape, frames: List<Text>, template: Template }
   // Nothing but its frames ties a catch-all's messages together.
@@ -124,24 +86,6 @@ pub State is saved_state.Stored {
   }
 }
 
-// The answer to a report.
-pub data Grouped { group: Int, template: Text, values: List<Text> }
-pub Grouped is Json
-
-pub spec fn Grouped.message(self) -> [u8]? { notation.filled(@template.bytes, @values) }
-
-fn Grouped.new(number: Int, template: Template, pieces: [Piece]) -> Grouped {
-  proved require template.covers(pieces)
-  claim result.message() == words.joined(pieces)
-  claim result.values == template.words_in_blanks(pieces, pieces.size)
-  claim every pins: Pins {
-    if template.holds(pieces, pins) { pins.has_none_of(result.values) }
-  }
-
-  written = template.write(pieces)
-  Grouped { group: number, template: written.template, values: written.values }
-}
-
 // It has to be the oldest, and not the closest. A group that refuses a message refuses it forever,
 // so this way nothing that's learned later can take the message away from its group.
 fn State.oldest_accepting(self, sighting: Sighting) -> (Int, Group)? {
@@ -204,7 +148,7 @@ fn State.recognize_untaught(self, sighting: Sighting) -> Grouped? {
   }
 
   if group.template.widened(sighting.pieces) != group.template { return none }
-  Grouped(number, group.template, sighting.pieces)
+  Grouped.of_template(number, group.template, sighting.pieces)
 }
 
 // Puts the sighting in a group, widening that group's template or starting a new one as needed.
@@ -256,7 +200,7 @@ fn State.learn_untaught(edit self, sighting: Sighting) -> Grouped {
   }
 
   if template != group.template { @groups.put(number, Group { ..group, template }) }
-  Grouped(number, template, sighting.pieces)
+  Grouped.of_template(number, template, sighting.pieces)
 }
 
 pub fn State.pin(edit self, word: pins.Word) {
@@ -298,17 +242,10 @@ fn Group.stored_size(self) -> Size {
   )
 }
 
-// The most that a group takes if it starts from this sighting, apart from a taught template.
-pub fn Sighting.stored_size(self) -> Size {
-  size_of_frames(@frames) + @pieces.sum(piece => overhead_per_text + piece.text.size)
-}
-
-fn size_of_frames(frames: [Text]) -> Size { frames.sum(frame => overhead_per_text + frame.size) }
-
 fn State.check_room(self, sighting: Sighting) {
   groups = @groups.count_by(it => it.shape, sighting.shape) + 1
   bytes = @groups.sum_by(it => it.shape, sighting.shape) + sighting.stored_size()
-  if groups > max_groups_per_shape or bytes > max_bytes_per_shape { fail Crowded {} }
+  if crowding.is_too_much_for_a_shape(groups, bytes) { fail Crowded {} }
 
   // The groups are only read once there are enough of them.
   stands_alone = sighting.frames.is_empty() and not sighting.has_plain_word()
@@ -333,7 +270,7 @@ fn State.start_group(edit self, sighting: Sighting) -> Grouped {
   number = @next_number()
   template = @first_template(sighting)
   @groups.insert(number, Group { shape: sighting.shape, frames: sighting.frames, template })
-  Grouped(number, template, sighting.pieces)
+  Grouped.of_template(number, template, sighting.pieces)
 }
 
 fn State.first_template(self, sighting: Sighting) -> Template {

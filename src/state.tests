@@ -282,13 +282,6 @@ test "a frameless message with no plain word is crowded just when 1,000 such gro
   expect state.learn(Sighting("1", ["f"])) succeeds
 }
 
-test "a terminal code's letter doesn't give it the shape of a word" {
-  for letter in u8('A')..=u8('z') {
-    if not letter.is_letter() { continue }
-    expect Sighting("\u{1b}[{Char(letter)}", []).shape != Sighting("\u{1b}[1", []).shape
-  }
-}
-
 test "a shape has room for 2,000 groups, and a full one doesn't hold up the rest" {
   var state = State {}
   for n in 1..2_000 { _ = state.start_group(Sighting(name(n), [])) }

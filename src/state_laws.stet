@@ -109,7 +109,7 @@ spec fn State.has_group_for(self, number: Int, found: Match, frames: List<Text>)
     and group.frames == frames
     and group.pinned == found.arrangement(@pins)
     and frames.size <= Size.max_items()
-    and group.shape == taught_shape(found.pattern, frames)
+    and group.shape == taught_shape(frames, found.pattern)
 }
 
 // Whether this is the match's number, whether or not its template is taught now.

@@ -13,11 +13,9 @@ TaughtGroupIndexes is store.Indexes<Int, TaughtGroup> {
 }
 
 fn TaughtGroup.new(found: Match, frames: List<Text>, pins: Pins) -> TaughtGroup {
-  shape = taught_shape(found.pattern, frames)
+  shape = taught_shape(frames, found.pattern)
   TaughtGroup { shape, pinned: found.pinned_words(pins), template: found.pattern, frames }
 }
-
-fn taught_shape(template: Text, frames: List<Text>) -> Shape { shape_of(frames + [template], []) }
 
 // Roughly how many bytes it takes.
 fn TaughtGroup.stored_size(self) -> Size {
@@ -43,7 +41,7 @@ fn State.number_of(self, group: TaughtGroup) -> Int? {
 
   groups = @taught_groups.count_by(it => it.shape, group.shape) + 1
   bytes = @taught_groups.sum_by(it => it.shape, group.shape) + group.stored_size()
-  if groups > max_groups_per_shape or bytes > max_bytes_per_shape { fail TemplateCrowded {} }
+  if crowding.is_too_much_for_a_shape(groups, bytes) { fail TemplateCrowded {} }
   none
 }
 
@@ -72,9 +70,4 @@ fn State.learn_taught(edit self, found: Match, frames: List<Text>) -> Grouped {
   number = @next_number()
   @taught_groups.insert(number, TaughtGroup(found, frames, @pins))
   Grouped.of_match(number, found, @pins)
-}
-
-fn Grouped.of_match(number: Int, found: Match, pins: Pins) -> Grouped {
-  written = found.write(pins)
-  Grouped { group: number, template: written.template, values: written.values }
 }

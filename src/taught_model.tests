@@ -2,8 +2,10 @@
 // It takes the server's word for what a message's words are, and for how it would group the other
 // messages with nothing taught, since those have models of their own.
 import random
+import ./grouped { Grouped }
 import ./pattern { Pattern }
-import ./state { Grouped, Sighting, State }
+import ./sighting { Sighting }
+import ./state { State }
 import ./words
 
 // A range of a message's bytes.

@@ -1,10 +1,10 @@
 // What the scenes share. Each scene runs the real main on a simulated network, disk and clock.
 import json
 import server/scenarios { udp_connect_to, write_bytes }
+import ../grouped { Grouped }
 import ../main
 import ../model { name }
 import ../protocol
-import ../state { Grouped }
 
 pub const token = "0123456789abcdef"
 
