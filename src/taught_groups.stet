@@ -24,25 +24,26 @@ fn TaughtGroup.stored_size(self) -> Size {
     + @pinned.sum(each => overhead_per_text + each.word.size)
 }
 
-pub data TemplateCrowded {}
-
-// Returns the group's number, or none if it has yet to start. It fails if there's no room for that.
+// Returns none if the group has yet to start.
 fn State.number_of(self, group: TaughtGroup) -> Int? {
-  claim if succeeds and result is some(number) { @taught_groups.row(number) == group }
+  claim if result is some(number) { @taught_groups.row(number) == group }
   claim every other: Int {
-    if @taught_groups.row(other) == group {
-      succeeds and result is some(number) and number <= other
-    }
+    if @taught_groups.row(other) == group { result is some(number) and number <= other }
   }
 
   for row in @taught_groups.all_with_key(it => it.shape, group.shape) {
     if row.read(saved => saved == group) { return row.key() }
   }
 
+  none
+}
+
+pub data TemplateCrowded {}
+
+fn State.check_taught_room(self, group: TaughtGroup) {
   groups = @taught_groups.count_by(it => it.shape, group.shape) + 1
   bytes = @taught_groups.sum_by(it => it.shape, group.shape) + group.stored_size()
   if crowding.is_too_much_for_a_shape(groups, bytes) { fail TemplateCrowded {} }
-  none
 }
 
 fn State.recognize_taught(self, found: Match, frames: List<Text>) -> Grouped? {
@@ -51,10 +52,16 @@ fn State.recognize_taught(self, found: Match, frames: List<Text>) -> Grouped? {
     if @has_group_for(number, found, frames) { succeeds and result is not none }
   }
 
-  Grouped.of_match(try @number_of(TaughtGroup(found, frames, @pins)), found, @pins)
+  group = TaughtGroup(found, frames, @pins)
+  number = @number_of(group) else {
+    @check_taught_room(group)
+    return none
+  }
+
+  Grouped.of_match(number, found, @pins)
 }
 
-fn State.learn_taught(edit self, found: Match, frames: List<Text>) -> Grouped {
+fn State.add_to_taught(edit self, found: Match, frames: List<Text>) -> Grouped {
   claim if succeeds { @backs_taught(result, found, frames) }
   claim identical(self, State { ..old self, taught_groups: @taught_groups })
   claim @keeps_taught_groups(old self) and @numbers_rose(old self)

@@ -75,7 +75,7 @@ type Failure = learned(Int) | taught(Text, List<Text>, List<List<Text>>)
 pub type Model {
   templates: Set<Text> = Set(),
   pinned: Set<Text> = Set(),
-  untaught: State = State(),
+  learned_groups: State = State(),
   failures: List<Failure> = [],  // These are in the order of their numbers.
 }
 
@@ -85,7 +85,7 @@ pub fn Model.forget(edit self, template: Str) { @templates.retain(each => each !
 
 pub fn Model.pin(edit self, word: Str) {
   @pinned.add(word)
-  @untaught.pin(word)
+  @learned_groups.pin(word)
 }
 
 fn Model.number_of(edit self, failure: Failure) -> Int {
@@ -110,7 +110,7 @@ fn Model.winner(self, message: Str) -> (Text, List<Span>)? {
 
 pub fn Model.answer(edit self, message: Str, frames: List<Text>) -> Grouped {
   (template, blanks) = @winner(message) else {
-    learned = @untaught.learn(Sighting(message, frames))
+    learned = @learned_groups.learn(Sighting(message, frames))
     return Grouped { ..learned, group: @number_of(:learned(learned.group)) }
   }
 
