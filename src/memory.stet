@@ -4,8 +4,8 @@ import serving
 
 // How much of the memory limit may be in use. Groups stop first, so that a flood of reports can't
 // lock the operators out.
-pub const percent_for_groups = 70
-pub const percent_for_operators = 75
+const percent_for_groups = 70
+const percent_for_operators = 75
 
 // The store alone would fill so much memory that a large report went unanswered. That takes up to
 // 2 MB, and under a small limit the program's code takes up to 5 MB more.
@@ -41,20 +41,24 @@ fn Changes.total(self) -> Size { @total_size }
 // Memory that's set aside for one change, until this is dropped.
 pub unique type Room { id: Int } cleanup Waiting.remove(id)
 
-// Fails unless a change of this size fits, along with all those that are still being saved, and
-// with what a restart would add to this many groups.
-pub fn room_for(size: Size, percent: Int, groups: Int = 0) -> Room {
-  needed = memory_for_answering
-    + memory_per_byte * (Waiting.total() + size)
-    + restart_cost_per_group * groups
+// Fails unless a report's change fits, along with what a restart would add to this many groups.
+pub fn room_for_report(size: Size, groups: Int) -> Room {
+  room_for(size, percent_for_groups, set_aside: restart_cost_per_group * groups)
+}
+
+pub fn room_for_operator(size: Size) -> Room { room_for(size, percent_for_operators, set_aside: 0) }
+
+// Fails unless a change of this size fits, along with all those that are still being saved.
+fn room_for(size: Size, percent: Int, set_aside: Int) -> Room {
+  needed = memory_for_answering + memory_per_byte * (Waiting.total() + size) + set_aside
   if serving.lasts_past(percent, needed / page_size) { fail error.other("memory is full") }
   Waiting.add(size)
 }
 
 test "a change counts until it ends, and only once" {
-  first = room_for(100, percent_for_groups)
+  first = room_for_report(100, groups: 0)
   {
-    _second = room_for(20, percent_for_operators)
+    _second = room_for_operator(20)
     expect Waiting.total() == 120
   }
 

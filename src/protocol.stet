@@ -19,14 +19,14 @@ pub type Message = Text where it.size <= max_message_size
 pub type Frames = List<Text> where it.size <= max_frames
 
 pub data Report { id: Id?, message: Message, frames: Frames = [] }
-pub data Pin { id: Id?, token: Text, word: pins.Word }
+pub data Pinning { id: Id?, token: Text, word: pins.Word }
 pub data Teaching { id: Id?, token: Text, template: Pattern }
 pub data Forgetting { id: Id?, token: Text, template: Forgettable }
 pub data Listing { id: Id?, token: Text, after: Text? }
 
 pub type Request =
   | report(Report)
-  | pin(Pin)
+  | pin(Pinning)
   | teach(Teaching)
   | forget(Forgetting)
   | templates(Listing)
@@ -47,8 +47,8 @@ pub spec fn Request.token(self) -> Text? {
 pub data Pinned { pinned: Text }
 pub Pinned is Json
 
-pub data Confirmed { taught: Text }
-pub Confirmed is Json
+pub data Taught { taught: Text }
+pub Taught is Json
 
 pub data Forgotten { forgotten: Text }
 pub Forgotten is Json

@@ -8,7 +8,7 @@ import ./memory
 import ./operator { Operator, Token }
 import ./pattern { Pattern }
 import ./pins
-import ./protocol { Confirmed, Forgotten, Pinned, Problem, Refusal, Report, Templates }
+import ./protocol { Taught, Forgotten, Pinned, Problem, Refusal, Report, Templates }
 import ./sighting { Sighting }
 import ./state { database, Crowded, Forgettable, State, TemplateCrowded }
 import ./taught
@@ -71,7 +71,7 @@ pub fn respond(datagram: [u8], token: Token) -> Response? {
   }
 
   claim before protocol.reply<Pinned>(_, body) { pin returned body }
-  claim before protocol.reply<Confirmed>(_, body) { teach returned body }
+  claim before protocol.reply<Taught>(_, body) { teach returned body }
   claim before protocol.reply<Forgotten>(_, body) { forget returned body }
 
   // Every valid report reaches `group`, so nothing else can refuse one that has a number.
@@ -93,7 +93,7 @@ pub fn respond(datagram: [u8], token: Token) -> Response? {
   }
 
   claim after teach returned answer {
-    any protocol.reply<Confirmed>(_, body) returned text {
+    any protocol.reply<Taught>(_, body) returned text {
       body == answer and result == Response { reply: text }
     }
   }
@@ -200,7 +200,7 @@ fn group(report: Report) -> Grouped {
     saved.group_count()
   }
 
-  _room = memory.room_for(sighting.stored_size(), memory.percent_for_groups, groups)
+  _room = memory.room_for_report(sighting.stored_size(), groups)
   database.change(rules.no_caller(), (state, _) => {
     // It's the State that gets saved that bears the answer out, and not a copy.
     claim if succeeds { state.backs(result, sighting) }
@@ -221,7 +221,7 @@ fn pin(_by: Operator, word: pins.Word) -> Pinned {
   // A request that's sent again saves nothing, so it succeeds even if nothing can be saved.
   if database.state().pins.has(word) { return Pinned { pinned: word } }
 
-  _room = memory.room_for(word.size, memory.percent_for_operators)
+  _room = memory.room_for_operator(word.size)
   database.change(rules.no_caller(), (state, tx) => {
     claim state.pins.has(word)
 
@@ -232,7 +232,7 @@ fn pin(_by: Operator, word: pins.Word) -> Pinned {
   Pinned { pinned: word }
 }
 
-fn teach(_by: Operator, template: Pattern) -> Confirmed {
+fn teach(_by: Operator, template: Pattern) -> Taught {
   // It's only confirmed if it was taught on disk, or in a change that was then saved.
   claim if succeeds { result.taught == template }
   claim if succeeds {
@@ -241,9 +241,9 @@ fn teach(_by: Operator, template: Pattern) -> Confirmed {
         and saved_state.Database.change returned _)
   }
 
-  if not database.state().taught.would_add(template) { return Confirmed { taught: template } }
+  if not database.state().taught.would_add(template) { return Taught { taught: template } }
 
-  _room = memory.room_for(template.size, memory.percent_for_operators)
+  _room = memory.room_for_operator(template.size)
   database.change(rules.no_caller(), (state, tx) => {
     claim if succeeds { state.taught.has(template) }
 
@@ -251,7 +251,7 @@ fn teach(_by: Operator, template: Pattern) -> Confirmed {
     state.teach(template)
   })
 
-  Confirmed { taught: template }
+  Taught { taught: template }
 }
 
 fn forget(_by: Operator, template: Forgettable) -> Forgotten {
@@ -265,7 +265,7 @@ fn forget(_by: Operator, template: Forgettable) -> Forgotten {
 
   if not database.state().taught.has(template) { return Forgotten { forgotten: template } }
 
-  _room = memory.room_for(template.size, memory.percent_for_operators)
+  _room = memory.room_for_operator(template.size)
   database.change(rules.no_caller(), (state, tx) => {
     claim not state.taught.has(template)
 
