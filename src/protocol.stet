@@ -44,10 +44,10 @@ pub spec fn Request.token(self) -> Text? {
   }
 }
 
-pub data Pinned { pinned: Text }
+pub data Pinned { pinned: pins.Word }
 pub Pinned is Json
 
-pub data Taught { taught: Text }
+pub data Taught { taught: Pattern }
 pub Taught is Json
 
 pub data Forgotten { forgotten: Text }

@@ -1,16 +1,19 @@
 // Carries out one request. A reply only ever tells of what's safely on disk.
+part service_laws
+
 import error
+import json { Json }
 import serving
 import server/rules
 import server/saved_state
 import ./grouped { Grouped }
 import ./memory
 import ./operator { Operator, Token }
-import ./pattern { Pattern }
+import ./orders { Order }
 import ./pins
-import ./protocol { Taught, Forgotten, Pinned, Problem, Refusal, Report, Templates }
+import ./protocol { Forgotten, Id, Pinned, Problem, Refusal, Report, Request, Taught, Templates }
 import ./sighting { Sighting }
-import ./state { database, Crowded, Forgettable, State, TemplateCrowded }
+import ./state { database, Crowded, State, TemplateCrowded }
 import ./taught
 
 // `problem` is the reply's error, if it's a refusal.
@@ -18,91 +21,31 @@ pub data Response { reply: Text, problem: Problem? = none }
 
 // Returns none for a datagram that gets no reply.
 pub fn respond(datagram: [u8], token: Token) -> Response? {
-  // **Operators.** A word is only pinned if the request asks for that, and has the token.
-  claim before pins.Pins.add(_, word) {
-    any protocol.parse(source) returned request {
-      source == datagram
-        and request is :pin(asked)
-        and asked.word == word
-        and token.matches(asked.token)
-    }
-  }
-
-  // So it is with teaching, forgetting and listing.
-  claim before taught.Taught.add(_, template) {
-    any protocol.parse(source) returned request {
-      source == datagram
-        and request is :teach(asked)
-        and asked.template == template
-        and token.matches(asked.token)
-    }
-  }
-
-  claim before taught.Taught.remove(_, template) {
-    any protocol.parse(source) returned request {
-      source == datagram
-        and request is :forget(asked)
-        and asked.template == template
-        and token.matches(asked.token)
-    }
-  }
-
-  claim before taught.Taught.page(_, _) {
-    any protocol.parse(source) returned request {
-      source == datagram and request is :templates(asked) and token.matches(asked.token)
-    }
-  }
-
-  // The reply to a wrong guess depends on the datagram alone, so it says nothing more of the token.
+  // **Operators.** These only happen if the request asks for them, and has the token.
+  claim before pins.Pins.add(_, word) { is_ordered(:pin(word), datagram, token) }
+  claim before taught.Taught.add(_, template) { is_ordered(:teach(template), datagram, token) }
+  claim before taught.Taught.remove(_, template) { is_ordered(:forget(template), datagram, token) }
+  claim before taught.Taught.page(_, _) { may_list(datagram, token) }
   claim every protocol.parse(_) returned request {
     if request.token() is some(guess) and not token.matches(guess) {
-      result?.reply == protocol.reply(protocol.envelope(datagram)?.id, Refusal {
-        error: :forbidden,
-        detail: "wrong token",
-      })
+      result?.reply == reply_to_wrong_token(datagram)
     }
   }
 
-  // A reply only tells of a group or a change that was returned for this request.
-  claim before protocol.reply<Grouped>(_, body) {
-    any protocol.parse(source) returned request {
-      source == datagram and request is :report(asked) and group(asked) returned body
-    }
-  }
-
-  claim before protocol.reply<Pinned>(_, body) { pin returned body }
-  claim before protocol.reply<Taught>(_, body) { teach returned body }
-  claim before protocol.reply<Forgotten>(_, body) { forget returned body }
+  // **Replies.** One only tells of a group or a change that was returned for this request.
+  claim before protocol.reply<Grouped>(_, body) { is_answer_to(datagram, body) }
+  claim before protocol.reply<Pinned>(_, body) { was_carried_out(:pin(body.pinned)) }
+  claim before protocol.reply<Taught>(_, body) { was_carried_out(:teach(body.taught)) }
+  claim before protocol.reply<Forgotten>(_, body) { was_carried_out(:forget(body.forgotten)) }
 
   // Every valid report reaches `group`, so nothing else can refuse one that has a number.
   claim after protocol.parse(_) returned request {
     if request is :report(asked) { group(asked) called }
   }
 
-  // Whatever they return is the reply, and is no refusal.
-  claim after group returned answer {
-    any protocol.reply<Grouped>(_, body) returned text {
-      body == answer and result == Response { reply: text }
-    }
-  }
-
-  claim after pin returned answer {
-    any protocol.reply<Pinned>(_, body) returned text {
-      body == answer and result == Response { reply: text }
-    }
-  }
-
-  claim after teach returned answer {
-    any protocol.reply<Taught>(_, body) returned text {
-      body == answer and result == Response { reply: text }
-    }
-  }
-
-  claim after forget returned answer {
-    any protocol.reply<Forgotten>(_, body) returned text {
-      body == answer and result == Response { reply: text }
-    }
-  }
+  // Whatever succeeds is the reply.
+  claim after group returned answer { has_body(result, answer) }
+  claim after orders.carry_out(_, order) returned _ { confirms(result, order) }
 
   // **Refusals.** The error that's passed on for the log is the reply's, and only a refusal has
   // one.
@@ -119,35 +62,47 @@ pub fn respond(datagram: [u8], token: Token) -> Response? {
   }
 
   id = (try protocol.envelope(datagram)).id
-  {
-    reply = match protocol.parse(datagram) {
-      :report(report) => protocol.reply(id, group(report))
-      :pin(asked) => protocol.reply(id, pin(admit(token, asked.token), asked.word))
-      :teach(asked) => protocol.reply(id, teach(admit(token, asked.token), asked.template))
-      :forget(asked) => protocol.reply(id, forget(admit(token, asked.token), asked.template))
-      :templates(asked) => protocol.reply(id, list(admit(token, asked.token), asked.after))
-    }
+  reply = answer_or_refuse(datagram, id, token) catch refusal {
+    return Response { reply: protocol.reply(id, refusal), problem: refusal.error }
+  }
 
-    Response { reply }
-  } catch e {
-    refusal = match e {
+  Response { reply }
+}
+
+// Puts each way in which a request can fail into a client's words.
+fn answer_or_refuse(datagram: [u8], id: Id?, token: Token) -> Text fails Refusal {
+  dispatch(protocol.parse(datagram), id, token) catch e {
+    fail match e {
       Refusal(given) => given
-      Crowded(_) => Refusal {
-        error: :crowded,
-        detail: "too many groups have these frames and this punctuation",
-      }
-      TemplateCrowded(_) => Refusal {
-        error: :crowded,
-        detail: "too many groups have these frames and this template",
-      }
-      taught.TooMany(_) => Refusal { error: :crowded, detail: "too many templates are taught" }
+      Crowded(_) => crowded("too many groups have these frames and this punctuation")
+      TemplateCrowded(_) => crowded("too many groups have these frames and this template")
+      taught.TooMany(_) => crowded("too many templates are taught")
       error.Error(failure) => {
         Log.line("can't save a change: {failure}")
         Refusal { error: :unavailable, detail: "can't save now, so try again" }
       }
     }
+  }
+}
 
-    Response { reply: protocol.reply(id, refusal), problem: refusal.error }
+fn crowded(detail: Str) -> Refusal { Refusal { error: :crowded, detail } }
+
+fn dispatch(request: Request, id: Id?, token: Token) -> Text {
+  match request {
+    :report(asked) => protocol.reply(id, group(asked))
+    :pin(asked) => {
+      orders.carry_out(admit(token, asked.token), :pin(asked.word))
+      protocol.reply(id, Pinned { pinned: asked.word })
+    }
+    :teach(asked) => {
+      orders.carry_out(admit(token, asked.token), :teach(asked.template))
+      protocol.reply(id, Taught { taught: asked.template })
+    }
+    :forget(asked) => {
+      orders.carry_out(admit(token, asked.token), :forget(asked.template))
+      protocol.reply(id, Forgotten { forgotten: asked.template })
+    }
+    :templates(asked) => protocol.reply(id, list(admit(token, asked.token), asked.after))
   }
 }
 
@@ -207,73 +162,6 @@ fn group(report: Report) -> Grouped {
 
     state.learn(sighting)
   })
-}
-
-fn pin(_by: Operator, word: pins.Word) -> Pinned {
-  // A word is only confirmed if it was pinned on disk, or in a change that was then saved.
-  claim if succeeds { result.pinned == word }
-  claim if succeeds {
-    (any saved_state.Database<State>.state(_) returned saved { saved.pins.has(word) })
-      or ((any State.pin(changed, _) returned _ { changed.pins.has(word) })
-        and saved_state.Database.change returned _)
-  }
-
-  // A request that's sent again saves nothing, so it succeeds even if nothing can be saved.
-  if database.state().pins.has(word) { return Pinned { pinned: word } }
-
-  _room = memory.room_for_operator(word.size)
-  database.change(rules.no_caller(), (state, tx) => {
-    claim state.pins.has(word)
-
-    tx.allow_when_full()  // A flood of reports mustn't lock the operators out.
-    state.pin(word)
-  })
-
-  Pinned { pinned: word }
-}
-
-fn teach(_by: Operator, template: Pattern) -> Taught {
-  // It's only confirmed if it was taught on disk, or in a change that was then saved.
-  claim if succeeds { result.taught == template }
-  claim if succeeds {
-    (any saved_state.Database<State>.state(_) returned saved { saved.taught.has(template) })
-      or ((any State.teach(changed, _) returned _ { changed.taught.has(template) })
-        and saved_state.Database.change returned _)
-  }
-
-  if not database.state().taught.would_add(template) { return Taught { taught: template } }
-
-  _room = memory.room_for_operator(template.size)
-  database.change(rules.no_caller(), (state, tx) => {
-    claim if succeeds { state.taught.has(template) }
-
-    tx.allow_when_full()
-    state.teach(template)
-  })
-
-  Taught { taught: template }
-}
-
-fn forget(_by: Operator, template: Forgettable) -> Forgotten {
-  // It's only confirmed if it wasn't taught on disk, or after a change that was then saved.
-  claim if succeeds { result.forgotten == template }
-  claim if succeeds {
-    (any saved_state.Database<State>.state(_) returned saved { not saved.taught.has(template) })
-      or ((any State.forget(changed, _) returned _ { not changed.taught.has(template) })
-        and saved_state.Database.change returned _)
-  }
-
-  if not database.state().taught.has(template) { return Forgotten { forgotten: template } }
-
-  _room = memory.room_for_operator(template.size)
-  database.change(rules.no_caller(), (state, tx) => {
-    claim not state.taught.has(template)
-
-    tx.allow_when_full()
-    state.forget(template)
-  })
-
-  Forgotten { forgotten: template }
 }
 
 fn list(_by: Operator, after: Text?) -> Templates {
