@@ -1,20 +1,13 @@
 // Splits a message into its words and the gaps between them. Saved templates are made of these
 // pieces, so a change to how a message is split would give it a new number.
 import unicode
+import ./quotes { Quotes }
 
 // A gap is spaces and punctuation. A value is a word that looks like data, such as a number, a path
 // or a quoted name. Any other word is plain.
 pub type Kind = gap | plain | value
 
 pub data Piece { kind: Kind, text: Text }
-
-// A piece is a run of characters of one class. Chinese and Japanese have no spaces, so their
-// letters are a class apart from the numbers and names that stand among them.
-type Class = gap | spaced | unspaced
-
-const quotes = "\"'`‘’“”„«»「」"
-const closing_quotes = "’”»」"
-const code_parameters = ascii_set("0123456789;:?")
 
 pub spec fn joined(pieces: [Piece]) -> [u8] {
   last = pieces.last() else return []
@@ -24,19 +17,21 @@ pub spec fn joined(pieces: [Piece]) -> [u8] {
 pub fn split(message: Str) -> List<Piece> {
   claim joined(result) == message.bytes
 
-  masked = with_terminal_codes_masked(message)
-  var pieces = List<Piece>(), start = 0, seen = StraightQuotes {}
-  for end in boundaries(masked) {
+  var pieces = List<Piece>(), start = 0, seen = Quotes()
+  for Run { class, end } in runs(with_terminal_codes_masked(message)) {
     invariant 0 <= start <= message.size and joined(pieces) == message.bytes[..start]
 
-    found = piece(message, masked, start, end, seen)
-    if found.kind is :gap { seen.add(found.text) }
-    pieces.push(found)
-    start = end
-  }
+    text = message[start..end]
+    if class is :gap {
+      pieces.push(Piece { kind: :gap, text })
+      seen.read_gap(text)
+    } else {
+      is_value = looks_like_data(text) or is_alone_in_quotes(seen.last, class, message[end..])
+      pieces.push(Piece { kind: if is_value { :value } else { :plain }, text })
+      seen.skip_word()
+    }
 
-  if start != message.size {
-    pieces.push(piece(message, masked, start, message.size, seen))
+    start = end
   }
 
   pieces
@@ -53,9 +48,43 @@ pub fn join(pieces: [Piece]) -> Text {
 
 pub fn is_word(text: Str) -> Bool { split(text)[..] is [only] and only.kind is not :gap }
 
+// For each offset in the message, its end included, returns whether a cut there would leave every
+// word, terminal code and character whole.
+pub fn cut_points(pieces: [Piece]) -> List<Bool> {
+  var can_cut = List<Bool>()
+  for Piece { kind, text } in pieces {
+    var whole_until = if kind is :gap { 0 } else { text.size }
+    for at in 0..text.size {
+      can_cut.push(at == 0 or (at >= whole_until and text.is_boundary(at)))
+      if terminal_code_end(text, at) is some(end) { whole_until = end }
+    }
+  }
+
+  can_cut + [true]
+}
+
+// ## Values
+
+fn looks_like_data(word: Str) -> Bool {
+  word.chars.any(c => unicode.is_digit(c) or c is '/' | '\\' | '@')
+}
+
+// Chinese and Japanese have no spaces, so what stands between two quoted names has a quote on each
+// side too. That's why such a word needs an opening quote, where any other takes either.
+fn is_alone_in_quotes(before: quotes.Side?, class: Class, after: Str) -> Bool {
+  is_opened = if class is :unspaced { before == :opening } else { before is not none }
+  is_opened and quotes.is_at_start_of(after)
+}
+
+// ## Terminal codes
+
+const code_parameters = ascii_set("0123456789;:?")
+
 // A terminal code, such as the ESC[31m that turns text red, is punctuation even though it has
 // letters and digits. So this puts a space in place of each of its bytes.
 fn with_terminal_codes_masked(message: Str) -> Text {
+  claim result.size == message.size
+
   var masked = copy message.bytes
   for start in 0..message.size {
     if terminal_code_end(message, start) is some(end) { masked[start..end].fill(' ') }
@@ -78,66 +107,31 @@ fn terminal_code_end(text: Str, start: Int) -> Int? {
   }
 }
 
-// For each offset in the message, its end included, returns whether a cut there would leave every
-// word, terminal code and character whole.
-pub fn cut_points(pieces: [Piece]) -> List<Bool> {
-  var can_cut = List<Bool>()
-  for Piece { kind, text } in pieces {
-    var whole_until = if kind is :gap { 0 } else { text.size }
-    for at in 0..text.size {
-      can_cut.push(at == 0 or (at >= whole_until and text.is_boundary(at)))
-      if terminal_code_end(text, at) is some(end) { whole_until = end }
-    }
-  }
+// ## Where pieces end
 
-  can_cut + [true]
-}
+// A piece is a run of characters of one class. Chinese and Japanese have no spaces, so their
+// letters are a class apart from the numbers and names that stand among them.
+type Class = gap | spaced | unspaced
 
-fn piece(message: Str, masked: Str, start: Int, end: Int, seen: StraightQuotes) -> Piece {
-  kind = kind_of(masked[..start], masked[start..end], masked[end..], seen)
-  Piece { kind, text: message[start..end] }
-}
+// `end` is the byte offset at which the next run starts.
+data Run { class: Class, end: Int }
 
-fn kind_of(before: Str, text: Str, after: Str, seen: StraightQuotes) -> Kind {
-  if text.chars.all(c => class_of(c) is :gap) { return :gap }
+fn runs(message: Str) -> List<Run> {
+  claim (result.last()?.end else 0) == message.size
 
-  // With no spaces, what stands between two quoted names has a quote on each side too.
-  is_quoted = quotes.chars.any(quote => before.ends_with("{quote}"))
-    and quotes.chars.any(quote => after.starts_with("{quote}"))
-    and not (text.chars.any(c => class_of(c) is :unspaced)
-      and ends_with_closing_quote(before, seen))
-  looks_like_data = text.chars.any(c => unicode.is_digit(c) or c is '/' | '\\' | '@')
-  if is_quoted or looks_like_data { :value } else { :plain }
-}
-
-fn ends_with_closing_quote(before: Str, seen: StraightQuotes) -> Bool {
-  closing_quotes.chars.any(quote => before.ends_with("{quote}"))
-    or seen.counts.any((quote, count) => before.bytes.last() == quote and count % 2 == 0)
-}
-
-// These look the same whether they open or close, so the ones outside words are counted.
-type StraightQuotes { counts: Map<u8, Int> = Map() }
-
-fn StraightQuotes.add(edit self, gap: Str) {
-  for byte in gap.bytes {
-    if byte is '"' | '\'' | '`' { @counts.increment(byte) }
-  }
-}
-
-// Returns the byte offset of each piece but the first.
-fn boundaries(message: Str) -> List<Int> {
-  // A mark belongs with the character before it, so it starts no piece and is nobody's neighbor.
-  chars = message.char_list().filter(c => not is_mark(c))
-  var offsets = List<Int>(), at = 0, previous = Class.gap
+  // A mark starts no run and is nobody's neighbor, since it belongs with the character before it.
+  chars = message.char_list().filter(c => not is_attached_mark(c))
+  var found = List<Run>(), at = 0, current = Class.gap
   for (offset, c) in unicode.char_indices(message) {
-    if is_mark(c) { continue }
+    if is_attached_mark(c) { continue }
     class = if joins_word(chars.get(at - 1), c, chars.get(at + 1)) { :spaced } else { class_of(c) }
-    if offset > 0 and previous != class { offsets.push(offset) }
-    previous = class
+    if offset > 0 and class != current { found.push(Run { class: current, end: offset }) }
+    current = class
     at += 1
   }
 
-  offsets
+  if not message.is_empty() { found.push(Run { class: current, end: message.size }) }
+  found
 }
 
 // Some punctuation belongs to a word, as in 10.0.0.1, can't, read-only and -5. So do the soft
@@ -163,11 +157,15 @@ fn class_of(c: Char) -> Class {
 }
 
 pub fn is_mark_or_format(c: Char) -> Bool {
-  unicode.category(c) is :nonspacing_mark | :spacing_mark | :enclosing_mark | :format
+  category = unicode.category(c)
+  is_mark(category) or category is :format
 }
 
 // Unicode counts the variation selectors as marks too, but here they're ordinary punctuation.
-fn is_mark(c: Char) -> Bool {
-  unicode.category(c) is :nonspacing_mark | :spacing_mark | :enclosing_mark
-    and c is not '\u{fe00}'..='\u{fe0f}'
+fn is_attached_mark(c: Char) -> Bool {
+  is_mark(unicode.category(c)) and c is not '\u{fe00}'..='\u{fe0f}'
+}
+
+fn is_mark(category: unicode.Category) -> Bool {
+  category is :nonspacing_mark | :spacing_mark | :enclosing_mark
 }

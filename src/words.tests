@@ -164,9 +164,10 @@ test "other words are values between any two quotes" {
   expect texts(each("“a”or“b”", `"a"or"b"`, "»a«or»b«"), :value) == ["a", "or", "b"]
 }
 
-// ## Splitting must never change
+// ## A model of today's rules
 //
-// Saved templates are made of pieces, so a message that's split in a new way loses its number.
+// Saved templates are made of pieces, so a message that's split in a new way loses its number. If a
+// rule has to change, README.md must say under "Upgrading" which messages that affects.
 
 // One character of each sort that NOTES.md and README.md tell apart.
 table Sample | text: Str  | in_word: Bool | joins: Bool | is_data: Bool {
@@ -297,6 +298,8 @@ test "every run of quotes and words is split as the model says" {
 test "a message of any length is split as the model says" (message: List<Sample>) {
   expect_split_as_modeled(message)
 }
+
+// ## What has stayed the same since the first release
 
 // Returns a hash of how each of these characters is split: alone, inside a word, as either quote,
 // as a sign and as a digit. It leaves out those that later releases split in another way, which
