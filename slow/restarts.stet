@@ -5,20 +5,19 @@
 import exec
 import net
 import settings
-import ../test/driver { change_template, fill_with_groups, group_of, pin, start_server }
+import ../test/driver { fill_with_groups, forget, group_of, long_message, pin, start_server, teach }
 
 fn check(socket: net.Socket, port: net.Port, memory: Setting, message: Str, frame_size: Int) {
-  largest = "x " + "1 ".repeat(4_095)
   for run in 0..3 {
     server = start_server(port, "{memory}-{message.size}-{frame_size}", memory, log: :discard)
-    change_template(socket, "teach", `got {}`)
-    if group_of(socket, largest) != 1 { panic("a full server forgot a number") }
+    teach(socket, `got {}`)
+    if group_of(socket, long_message()) != 1 { panic("a full server forgot a number") }
 
     // A restart may leave more room or less, so each run fills whatever there is.
     padding = "{run}-" + "f".repeat(frame_size)
     fill_with_groups(socket, message, at_once: 100_000 / (1_000 + frame_size), padding: padding)
     pin(socket, "40{run}")
-    change_template(socket, "forget", `got {}`)
+    forget(socket, `got {}`)
     _ = exec.stop(server, if run == 0 { :term } else { :kill }, 30s)
   }
 

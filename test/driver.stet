@@ -1,4 +1,6 @@
 // What the scripts share: starting the built server, and asking it things.
+//
+// A script runs in an empty folder, with the program's path in PROGRAM and a free port in PORT.
 import exec
 import json { Json }
 import net
@@ -8,7 +10,9 @@ pub const token = "0123456789abcdef"
 
 pub data Grouped is Json { group: Int, template: Text, values: List<Text> }
 pub data Refusal is Json { error: Text }
-data Pinned is Json { pinned: Text }
+
+// It takes the most room that an id can in JSON.
+const longest_id = "\u{1}".repeat(128)
 
 pub fn start_server(
   port: net.Port,
@@ -47,10 +51,15 @@ fn receive(socket: net.Socket) -> List<u8> {
   reply
 }
 
-// Its id is the longest allowed, and takes the most room that one can in JSON.
+// ## Reporting
+
+pub fn report_request(message: Str, frames: List<Text> = [], id: Str = longest_id) -> Text {
+  request = json.object().put("op", "report").put("id", id)
+  request.put("message", message).put("frames", frames).finish()
+}
+
 pub fn report(socket: net.Socket, message: Str, frames: List<Text> = []) -> List<u8> {
-  request = json.object().put("op", "report").put("id", "\u{1}".repeat(128))
-  ask(socket, request.put("message", message).put("frames", frames).finish())
+  ask(socket, report_request(message, frames))
 }
 
 pub fn group_of(socket: net.Socket, message: Str, frames: List<Text> = []) -> Int {
@@ -62,33 +71,38 @@ pub fn name(number: Int) -> Text {
   "{number}".bytes.map(digit => "{Char(digit - '0' + 'a')}").join("")
 }
 
-fn ask_to_pin(socket: net.Socket, word: Str) -> List<u8> {
-  ask(socket, json.object().put("op", "pin").put("token", token).put("word", word).finish())
+// By default it has the most bytes and pieces that a message can, and so takes the most memory.
+pub fn long_message(values: Size = 4_095, value: Str = "1", gap: Str = " ") -> Text {
+  "x{gap}" + "{value}{gap}".repeat(values)
 }
 
-pub fn pin(socket: net.Socket, word: Str) {
-  if json.decode<Pinned>(ask_to_pin(socket, word)).pinned != word {
-    panic("another word was pinned")
-  }
+// ## Operators
+
+pub fn operator_request(op: Str, field: Str, text: Str) -> Text {
+  json.object().put("op", op).put("id", longest_id).put("token", token).put(field, text).finish()
 }
 
-// Its id takes as much room as a report's.
-pub fn ask_as_operator(socket: net.Socket, op: Str, field: Str, text: Str) -> List<u8> {
-  request = json.object().put("op", op).put("id", "\u{1}".repeat(128))
-  ask(socket, request.put("token", token).put(field, text).finish())
+pub fn pin(socket: net.Socket, word: Str) { order(socket, "pin", "word", word, "pinned") }
+
+pub fn teach(socket: net.Socket, template: Str) {
+  order(socket, "teach", "template", template, "taught")
 }
 
-// `op` is "teach" or "forget".
-pub fn change_template(socket: net.Socket, op: Str, template: Str) {
-  reply = ask_as_operator(socket, op, "template", template)
-  confirmed = json.parse(reply).at(if op == "teach" { "taught" } else { "forgotten" }).text()
-  if confirmed != template { panic("another template was confirmed") }
+pub fn forget(socket: net.Socket, template: Str) {
+  order(socket, "forget", "template", template, "forgotten")
+}
+
+fn order(socket: net.Socket, op: Str, field: Str, text: Str, confirmation: Str) {
+  reply = ask(socket, operator_request(op, field, text))
+  if json.parse(reply).at(confirmation).text() != text { panic("something else was confirmed") }
 }
 
 // Pins one long word after another, until there's no room for another.
 pub fn fill_with_pins(socket: net.Socket) {
   for n in 0..100_000 {
-    refusal = json.decode<Refusal>(ask_to_pin(socket, "{n}".pad_end(1_024, 'x'))) catch _ {
+    refusal = json.decode<Refusal>(
+      ask(socket, operator_request("pin", "word", "{n}".pad_end(1_024, 'x')))
+    ) catch _ {
       continue
     }
 

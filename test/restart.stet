@@ -2,7 +2,7 @@
 import exec
 import net
 import settings
-import ./driver { change_template, fill_with_groups, group_of, pin, start_server }
+import ./driver { fill_with_groups, forget, group_of, pin, start_server, teach }
 
 // Small groups take the most extra memory when they're read back.
 fn main() {
@@ -13,13 +13,13 @@ fn main() {
   _ = group_of(socket, "disk full", ["0"])
   fill_with_groups(socket, "disk full", at_once: 100)
   pin(socket, "404")
-  change_template(socket, "teach", `bad payload {}`)
+  teach(socket, `bad payload {}`)
   if exec.stop(first, :term, 30s) is not :exited(0) { panic("the server didn't stop cleanly") }
 
   second = start_server(port, memory: "96M")
   pin(socket, "500")
-  change_template(socket, "teach", `bad body {}`)
-  change_template(socket, "forget", `bad payload {}`)
+  teach(socket, `bad body {}`)
+  forget(socket, `bad payload {}`)
   if group_of(socket, "disk full", ["0"]) != 1 { panic("a full server forgot a number") }
   _ = exec.stop(second, :kill, 10s)
 }

@@ -1,12 +1,12 @@
 // Checks the built server, for what a simulation can't show: real sockets, files and sizes.
-//
-// It runs in an empty folder, with the program's path in PROGRAM and a free port in PORT.
 import exec
 import json
 import net
 import settings
 import tasks
-import ./driver { Grouped, Refusal, ask, fill_with_pins, group_of, name, pin, report, start_server }
+import ./driver {
+  Grouped, Refusal, ask, fill_with_pins, group_of, long_message, name, pin, report, start_server,
+}
 
 fn check_one_fault(socket: net.Socket) {
   var numbers = Set<Int>()
@@ -22,9 +22,9 @@ fn check_one_fault(socket: net.Socket) {
 fn check_largest_replies(socket: net.Socket) {
   _ = group_of(socket, "\u{1}".repeat(8_192))
   for gap in ["\u{1}", `{`] {
-    _ = group_of(socket, "x{gap}" + "1{gap}".repeat(4_095))
+    _ = group_of(socket, long_message(gap: gap))
     for value in ["2", `\`] {
-      reply = json.decode<Grouped>(report(socket, "x{gap}" + "{value}{gap}".repeat(4_095)))
+      reply = json.decode<Grouped>(report(socket, long_message(value: value, gap: gap)))
       if reply.values.join("") != value.repeat(4_095) { panic("a large reply lost values") }
     }
   }
@@ -51,7 +51,7 @@ fn fill_memory(socket: net.Socket, message: Str) {
 
 // A message with the most pieces takes the most memory to answer.
 fn check_full_memory(socket: net.Socket, port: net.Port) {
-  largest = "x " + "1 ".repeat(4_095)
+  largest = long_message()
   first = start_server(port, "small", "64M")
   number = group_of(socket, largest)
   fill_memory(socket, largest)
@@ -69,10 +69,10 @@ fn check_full_memory(socket: net.Socket, port: net.Port) {
 
 // Neither groups nor pins may take the memory that the largest known report needs.
 fn check_room_to_answer(socket: net.Socket, port: net.Port, memory: Setting) {
-  (largest, frames) = ("x " + "2 ".repeat(4_095), List.filled(100, "f".repeat(550)))
+  (largest, frames) = (long_message(value: "2"), List.filled(100, "f".repeat(550)))
   for run in 0..2 {
     server = start_server(port, "room-{memory}", memory)
-    if run == 0 { _ = group_of(socket, largest.replace("2", "1"), frames) }
+    if run == 0 { _ = group_of(socket, long_message(), frames) }
     if group_of(socket, largest, frames) != 1 { panic("a full server forgot a number") }
     fill_memory(socket, "a b ".repeat(200))
     if run == 0 { pin(socket, "404") }
@@ -100,10 +100,10 @@ fn flood(port: net.Port, message: Str) {
 
 // Reports that arrive together mustn't take more memory than they could one after another.
 fn check_flood(socket: net.Socket, port: net.Port, memory: Setting, values: Int) {
-  largest = "x " + "1 ".repeat(4_095)
+  largest = long_message()
   server = start_server(port, "flooded-{memory}-{values}", memory)
   number = group_of(socket, largest)
-  flood(port, "x " + "1 ".repeat(values))
+  flood(port, long_message(values))
   fill_memory(socket, "a b ".repeat(200))
   if group_of(socket, largest) != number { panic("a number changed in a flood") }
   pin(socket, "404")

@@ -4,14 +4,14 @@ import json { Json }
 import net
 import settings
 import ./driver {
-  Grouped, Refusal, ask_as_operator, change_template, fill_with_pins, group_of, name, pin, report,
-  start_server,
+  Grouped, Refusal, ask, fill_with_pins, forget, group_of, long_message, name, operator_request,
+  pin, report, start_server, teach,
 }
 
 data Templates is Json { templates: List<Text> }
 
 fn check_payloads(socket: net.Socket) {
-  change_template(socket, "teach", `bad payload {}`)
+  teach(socket, `bad payload {}`)
   var numbers = Set<Int>()
   for n in 0..3_000 {
     payload = json.object().put(name(n), List.filled(n % 50, n)).finish()
@@ -30,7 +30,7 @@ fn report_within_a_second(socket: net.Socket, message: Str) -> Grouped {
 
 // A search that went back to try other fillings would never finish.
 fn check_many_blanks(socket: net.Socket) {
-  change_template(socket, "teach", "x" + ` {} a`.repeat(100) + ` {} b`)
+  teach(socket, "x" + ` {} a`.repeat(100) + ` {} b`)
   message = "x" + " a".repeat(4_000)
   if report_within_a_second(socket, message).values.size != 0 { panic("a message matched") }
   if report_within_a_second(socket, message + " b").values.size != 101 {
@@ -46,15 +46,15 @@ fn check_largest_templates(socket: net.Socket, port: net.Port) {
     (`\ {}` + "\u{1}".repeat(500 + n) + "\u{2}" + `{}`).pad_end(1_024, '\u{1}')
   })
 
-  for template in templates { change_template(socket, "teach", template) }
-  listed = json.decode<Templates>(ask_as_operator(socket, "templates", "after", "")).templates
+  for template in templates { teach(socket, template) }
+  listed = json.decode<Templates>(ask(socket, operator_request("templates", "after", ""))).templates
   if listed != templates.sorted()[..10] { panic("the largest list was wrong") }
   if group_of(socket, `\ ` + "\u{1}".repeat(8_190)) != 1 { panic("a large message got no number") }
 
-  change_template(socket, "forget", templates[0])
-  change_template(socket, "teach", "x\u{1}" + `{}`)
+  forget(socket, templates[0])
+  teach(socket, "x\u{1}" + `{}`)
   pin(socket, `\`)
-  reply = json.decode<Grouped>(report(socket, "x\u{1}" + "\\\u{1}".repeat(4_095)))
+  reply = json.decode<Grouped>(report(socket, long_message(value: `\`, gap: "\u{1}")))
   if reply.values.size != 4_095 { panic("a large reply lost values") }
   _ = exec.stop(server, :kill, 10s)
 }
@@ -62,13 +62,12 @@ fn check_largest_templates(socket: net.Socket, port: net.Port) {
 // Taught groups with many pinned words fill one template after another, and then memory.
 fn check_filling_taught_groups(socket: net.Socket, port: net.Port) {
   server = start_server(port, "taught-groups", "32M")
-  change_template(socket, "teach", `x {}`)
+  teach(socket, `x {}`)
   pin(socket, "1")
-  largest = "x " + "1 ".repeat(4_095)
   var refusals = List<Text>()
   for place in 0..100 {
     for count in reverse 0..=4_095 {
-      reply = report(socket, "x " + "1 ".repeat(count), ["{place}"])
+      reply = report(socket, long_message(count), ["{place}"])
       refusals.push((json.decode<Refusal>(reply) catch _ { continue }).error)
       break
     }
@@ -77,10 +76,10 @@ fn check_filling_taught_groups(socket: net.Socket, port: net.Port) {
   }
 
   if refusals.last() != "unavailable" { panic("taught groups never filled memory") }
-  change_template(socket, "teach", `y {}`)
-  change_template(socket, "forget", `y {}`)
+  teach(socket, `y {}`)
+  forget(socket, `y {}`)
   fill_with_pins(socket)
-  if group_of(socket, largest, ["0"]) != 1 { panic("a full server forgot a taught group") }
+  if group_of(socket, long_message(), ["0"]) != 1 { panic("a full server forgot a taught group") }
   _ = exec.stop(server, :kill, 10s)
 }
 
