@@ -5,7 +5,9 @@
 import exec
 import net
 import settings
-import ../test/driver { fill_with_groups, forget, group_of, long_message, pin, start_server, teach }
+import ../test/driver {
+  fill_memory, forget, group_of, long_message, pin, report_from, start_server, teach,
+}
 
 fn check(socket: net.Socket, port: net.Port, memory: Setting, message: Str, frame_size: Int) {
   for run in 0..3 {
@@ -15,7 +17,8 @@ fn check(socket: net.Socket, port: net.Port, memory: Setting, message: Str, fram
 
     // A restart may leave more room or less, so each run fills whatever there is.
     padding = "{run}-" + "f".repeat(frame_size)
-    fill_with_groups(socket, message, at_once: 100_000 / (1_000 + frame_size), padding: padding)
+    at_once = 100_000 / (1_000 + frame_size)
+    fill_memory(socket, at_once, place => report_from(place, message, padding))
     pin(socket, "40{run}")
     forget(socket, `got {}`)
     _ = exec.stop(server, if run == 0 { :term } else { :kill }, 30s)

@@ -97,42 +97,57 @@ fn order(socket: net.Socket, op: Str, field: Str, text: Str, confirmation: Str) 
   if json.parse(reply).at(confirmation).text() != text { panic("something else was confirmed") }
 }
 
-// Pins one long word after another, until there's no room for another.
-pub fn fill_with_pins(socket: net.Socket) {
-  for n in 0..100_000 {
-    refusal = json.decode<Refusal>(
-      ask(socket, operator_request("pin", "word", "{n}".pad_end(1_024, 'x')))
-    ) catch _ {
-      continue
-    }
+// ## Filling memory
 
-    if refusal.error != "unavailable" { panic("a full memory was reported as {refusal.error}") }
-    return
-  }
-
-  panic("pins never filled memory")
+// Sends the request for 0, then for 1 and so on, until there's no room for another.
+pub fn fill_memory(socket: net.Socket, at_once: Int = 1, request_for: fn(Int) -> Text) {
+  error = first_refusal(socket, at_once, 100_000, request_for)
+  if error != "unavailable" { panic("a full memory was reported as {error}") }
 }
 
-// Reports a message from one place after another, `at_once` at a time, until memory is full. Each
-// place's frame is its number, after the padding.
-pub fn fill_with_groups(socket: net.Socket, message: Str, at_once: Int, padding: Str = "") {
-  var count = at_once, place = 0
-  loop {
-    for _ in 0..count {
-      request = json.object().put("op", "report").put("message", message)
-      send(socket, request.put("frames", ["{padding}{place}"]).finish())
-      place += 1
-    }
+// The same, for requests that crowd one shape after another. `request_for` takes the shape first.
+pub fn fill_memory_by_shape(socket: net.Socket, request_for: fn(Int, Int) -> Text) {
+  for shape in 0..100 {
+    error = first_refusal(socket, 1, 6_003, n => request_for(shape, n))
+    if error == "unavailable" { return }
+    if error != "crowded" { panic("a full shape was reported as {error}") }
+  }
 
-    refusals =
-      List.filled_by(count, _ => json.try_decode<Refusal>(receive(socket).utf8_lossy())?.error)
-    if refusals.all(error => error is none) { continue }
-    if refusals.any(error => error is not none and error != "unavailable") {
-      panic("a full memory got another refusal")
-    }
+  panic("shapes never filled memory")
+}
+
+// Sends up to `batches` batches of requests, and returns the error that stops them.
+fn first_refusal(
+  socket: net.Socket,
+  at_once: Int,
+  batches: Int,
+  request_for: fn(Int) -> Text,
+) -> Text {
+  var count = at_once, sent = 0
+  for _ in 0..batches {
+    for n in sent..sent + count { send(socket, request_for(n)) }
+    sent += count
+
+    replies = List.filled_by(count, _ => receive(socket).utf8_lossy())
+    errors = replies.filter_map(reply => json.try_decode<Refusal>(reply)?.error)
+    if errors.is_empty() { continue }
+    if errors.first_where(error => error != "unavailable") is some(other) { return other }
 
     // Changes that wait for the disk count as memory too, so one alone may still fit.
-    if count == 1 { return }
+    if count == 1 { return "unavailable" }
     count = 1
   }
+
+  panic("no request was refused")
+}
+
+// Each place has a frame of its own, and so starts a group. The id is empty, so that a batch of
+// these fits in a socket's buffer.
+pub fn report_from(place: Int, message: Str, padding: Str = "") -> Text {
+  report_request(message, ["{padding}{place}"], id: "")
+}
+
+// Each number has a word of its own, of the largest size.
+pub fn long_pin(number: Int) -> Text {
+  operator_request("pin", "word", "{number}".pad_end(1_024, 'x'))
 }

@@ -2,7 +2,7 @@
 import exec
 import net
 import settings
-import ./driver { fill_with_groups, forget, group_of, pin, start_server, teach }
+import ./driver { fill_memory, forget, group_of, pin, report_from, start_server, teach }
 
 // Small groups take the most extra memory when they're read back.
 fn main() {
@@ -11,7 +11,7 @@ fn main() {
 
   first = start_server(port, memory: "96M")
   _ = group_of(socket, "disk full", ["0"])
-  fill_with_groups(socket, "disk full", at_once: 100)
+  fill_memory(socket, at_once: 100, place => report_from(place, "disk full"))
   pin(socket, "404")
   teach(socket, `bad payload {}`)
   if exec.stop(first, :term, 30s) is not :exited(0) { panic("the server didn't stop cleanly") }

@@ -5,7 +5,8 @@ import net
 import settings
 import tasks
 import ./driver {
-  Grouped, Refusal, ask, fill_with_pins, group_of, long_message, name, pin, report, start_server,
+  Grouped, Refusal, fill_memory, fill_memory_by_shape, group_of, long_message, long_pin, name, pin,
+  report, report_from, report_request, start_server,
 }
 
 fn check_one_fault(socket: net.Socket) {
@@ -37,31 +38,19 @@ fn check_crowding(socket: net.Socket, frames: List<Text> = []) {
   if refusal.error != "crowded" { panic("a full shape wasn't reported") }
 }
 
-// Reports a message from one place after another, until there's no room for another group.
-fn fill_memory(socket: net.Socket, message: Str) {
-  for place in 0..100_000 {
-    request = json.object().put("op", "report").put("message", message).put("frames", ["{place}"])
-    refusal = json.decode<Refusal>(ask(socket, request.finish())) catch _ { continue }
-    if refusal.error != "unavailable" { panic("a full memory was reported as {refusal.error}") }
-    return
-  }
-
-  panic("memory never filled")
-}
-
 // A message with the most pieces takes the most memory to answer.
 fn check_full_memory(socket: net.Socket, port: net.Port) {
   largest = long_message()
   first = start_server(port, "small", "64M")
   number = group_of(socket, largest)
-  fill_memory(socket, largest)
-  fill_memory(socket, "disk full")
+  fill_memory(socket, place => report_from(place, largest))
+  fill_memory(socket, place => report_from(place, "disk full"))
   if group_of(socket, largest) != number { panic("a number changed when memory filled") }
   pin(socket, "404")
   _ = exec.stop(first, :kill, 10s)
 
   second = start_server(port, "small", "64M")
-  fill_memory(socket, "bad password")
+  fill_memory(socket, place => report_from(place, "bad password"))
   if group_of(socket, largest) != number { panic("a full server forgot a number") }
   pin(socket, "500")
   _ = exec.stop(second, :kill, 10s)
@@ -74,9 +63,9 @@ fn check_room_to_answer(socket: net.Socket, port: net.Port, memory: Setting) {
     server = start_server(port, "room-{memory}", memory)
     if run == 0 { _ = group_of(socket, long_message(), frames) }
     if group_of(socket, largest, frames) != 1 { panic("a full server forgot a number") }
-    fill_memory(socket, "a b ".repeat(200))
+    fill_memory(socket, place => report_from(place, "a b ".repeat(200)))
     if run == 0 { pin(socket, "404") }
-    fill_with_pins(socket)
+    fill_memory(socket, long_pin)
     for _ in 0..5 {
       if group_of(socket, largest, frames) != 1 { panic("a number changed when memory filled") }
     }
@@ -89,8 +78,7 @@ fn check_room_to_answer(socket: net.Socket, port: net.Port, memory: Setting) {
 fn flood(port: net.Port, message: Str) {
   :ok(socket) = Udp.connect("127.0.0.1", port) else panic("there's no socket")
   for place in 0..5_000 {
-    request = json.object().put("op", "report").put("message", message)
-    _ = Udp.write(socket, request.put("frames", ["flood {place}"]).finish())
+    _ = Udp.write(socket, report_from(place, message, padding: "flood "))
     if place % 10 == 0 { _ = tasks.sleep(2ms) }
   }
 
@@ -104,7 +92,7 @@ fn check_flood(socket: net.Socket, port: net.Port, memory: Setting, values: Int)
   server = start_server(port, "flooded-{memory}-{values}", memory)
   number = group_of(socket, largest)
   flood(port, long_message(values))
-  fill_memory(socket, "a b ".repeat(200))
+  fill_memory(socket, place => report_from(place, "a b ".repeat(200)))
   if group_of(socket, largest) != number { panic("a number changed in a flood") }
   pin(socket, "404")
   _ = exec.stop(server, :kill, 10s)
@@ -139,31 +127,17 @@ fn check_largest_lookalikes(socket: net.Socket, port: net.Port) {
   _ = exec.stop(server, :kill, 10s)
 }
 
-// Returns the refusal that ends a run of different failures, which have these frames and this many
-// values. Each starts a group, widens it and is then recognized.
-fn fill_shape(socket: net.Socket, frames: List<Text>, values: Int) -> Text {
-  for n in 0..=2_000 {
-    for value in [" 1", " 2", " 3"] {
-      reply = report(socket, name(n) + value.repeat(values), frames)
-      refusal = json.decode<Refusal>(reply) catch _ { continue }
-      return refusal.error
-    }
-  }
-
-  panic("a shape never filled")
-}
-
 // However little memory is left, and whatever a shape holds, a report gets a number or a refusal.
 fn check_filling_memory(socket: net.Socket, port: net.Port) {
   for values in [1_000, 4_000] {
     for frame_size in [0, 10, 50_000] {
       server = start_server(port, "filling-{values}-{frame_size}", "32M")
-      for shape in 0..100 {
-        frames: List<Text> = if frame_size == 0 { [] } else { ["f".repeat(frame_size)] }
-        refusal = fill_shape(socket, frames, values + shape)
-        if refusal == "unavailable" { break }
-        if refusal != "crowded" or shape == 99 { panic("filling memory ended with {refusal}") }
-      }
+      frames: List<Text> = if frame_size == 0 { [] } else { ["f".repeat(frame_size)] }
+
+      // Each failure is reported three times, to start a group, widen it and be recognized.
+      fill_memory_by_shape(socket, (shape, n) => {
+        report_request(name(n / 3) + " {1 + n % 3}".repeat(values + shape), frames)
+      })
 
       _ = exec.stop(server, :kill, 10s)
     }

@@ -4,8 +4,8 @@ import json { Json }
 import net
 import settings
 import ./driver {
-  Grouped, Refusal, ask, fill_with_pins, forget, group_of, long_message, name, operator_request,
-  pin, report, start_server, teach,
+  Grouped, ask, fill_memory, fill_memory_by_shape, forget, group_of, long_message, long_pin, name,
+  operator_request, pin, report, report_request, start_server, teach,
 }
 
 data Templates is Json { templates: List<Text> }
@@ -64,21 +64,10 @@ fn check_filling_taught_groups(socket: net.Socket, port: net.Port) {
   server = start_server(port, "taught-groups", "32M")
   teach(socket, `x {}`)
   pin(socket, "1")
-  var refusals = List<Text>()
-  for place in 0..100 {
-    for count in reverse 0..=4_095 {
-      reply = report(socket, long_message(count), ["{place}"])
-      refusals.push((json.decode<Refusal>(reply) catch _ { continue }).error)
-      break
-    }
-
-    if refusals.has("unavailable") { break }
-  }
-
-  if refusals.last() != "unavailable" { panic("taught groups never filled memory") }
+  fill_memory_by_shape(socket, (place, n) => report_request(long_message(4_095 - n), ["{place}"]))
   teach(socket, `y {}`)
   forget(socket, `y {}`)
-  fill_with_pins(socket)
+  fill_memory(socket, long_pin)
   if group_of(socket, long_message(), ["0"]) != 1 { panic("a full server forgot a taught group") }
   _ = exec.stop(server, :kill, 10s)
 }
